@@ -1,0 +1,100 @@
+// What the Clerk reads out before and after each vote.
+import ./calendar { sittings }
+import ./chamber { Cause, Chamber, Change }
+import ./dishes { Dish }
+import ./families { Family, helping }
+import ./page { Page, listed }
+import ./vote { Round, Vote }
+import ./year { Outcome, Year }
+
+pub fn open_sitting(edit page: Page, year: Year, event_changes: [Change]) {
+  sitting = year.sitting()
+  page.heading("{sitting.heading} ({year.lunches.size + 1} of {sittings.size})")
+  page.paragraph(sitting.scene)
+  if sitting.event is some(event) { read_changes(edit page, event, event_changes) }
+
+  page.gap()
+  for (family, speech) in sitting.speeches { page.labeled("  {family.title}:".pad_end(12), speech) }
+
+  read_rankings(edit page, year)
+}
+
+pub fn read_rankings(edit page: Page, year: Year) {
+  menu = year.sitting().menu()
+  page.gap()
+  page.line("  Family  Seats  Ranking, best first (+ seats gained if that dish wins)")
+  for family in Family.all {
+    ranking = family.rank(menu).map(dish => ranked_dish(family, dish).pad_end(9)).join(" > ")
+    page.line("  {family.title.pad_end(10)}{column(year.chamber.seats(family))}  {ranking}")
+  }
+
+  page.paragraph(match vote.within_reach(year.chamber, menu) {
+    [only] => "The Clerk sighs. With these seats, every order ends in {only.name}."
+    several => "The Clerk murmurs that they could be led to {names(several, "or")}."
+  })
+}
+
+fn ranked_dish(family: Family, dish: Dish) -> Text {
+  if helping(family, dish) is some(gain) { "{dish.name}+{gain}" } else { dish.name }
+}
+
+pub fn names(dishes: [Dish], conjunction: Str = "and") -> Text {
+  listed(dishes.map(dish => "{dish.name}"), conjunction)
+}
+
+fn column(number: Int) -> Text { "{number}".pad_start(3) }
+
+// `year` is as it stood when the vote was called.
+pub fn read_outcome(edit page: Page, year: Year, outcome: Outcome) {
+  winner = outcome.vote.winner
+  read_vote(edit page, year.chamber, outcome.vote)
+  page.paragraph(
+    "Wren has a sudden hankering for {winner.title}. {year.sitting().lunch_story(winner)}"
+  )
+  read_changes(edit page, :lunch(winner), outcome.lunch_changes)
+}
+
+pub fn read_vote(edit page: Page, chamber: Chamber, held: Vote) {
+  page.gap()
+  for index, round in held.rounds {
+    Round { holder, challenger, for_holder, for_challenger } = round
+    page.line("Round {index + 1}: {verdict(round)}.")
+    page.line(side(chamber, holder, challenger, for_holder))
+    page.line(side(chamber, challenger, holder, for_challenger))
+  }
+}
+
+fn side(chamber: Chamber, dish: Dish, rival: Dish, votes: Int) -> Text {
+  backers = Family.all
+    .filter(family => family.prefers(dish, rival))
+    .map(family => "{family.title} {chamber.seats(family)}")
+  "  {dish.name.pad_end(8)}{column(votes)}  {backers.join(", ")}"
+}
+
+fn verdict(round: Round) -> Text {
+  winner = round.winner()
+  ending = if winner.is_plural { "" } else { "s" }
+  if round.for_holder == round.for_challenger { return "a tie, so {winner.name} stay{ending} on" }
+  "{winner.name} win{ending}"
+}
+
+fn read_changes(edit page: Page, cause: Cause, changes: [Change]) {
+  page.gap()
+  for change in changes {
+    if cause is :berry_glut and change.after == change.before { continue }
+    seats = "{column(change.before)} ->{column(change.after)}"
+    page.line("  {change.family.title.pad_end(10)}{seats}  {reason(cause, change)}")
+  }
+}
+
+fn reason(cause: Cause, change: Change) -> Text {
+  match cause {
+    :lunch(dish) if change.after > change.before => "fed by the {dish.title}"
+    :lunch(_) if change.after < change.before => "went without"
+    :lunch(_) => "went without, but the last one holds on"
+    :berry_glut => "fed by the berry glut"
+    :cake_batter => "fed by a lick of cake batter"
+    :medicine if change.after < change.before => "halved by the medicine"
+    :medicine => "the last one hid from the medicine"
+  }
+}

@@ -1,0 +1,45 @@
+test "the rankings show all that's needed to foresee a vote" {
+  var page = Page.new()
+  read_rankings(edit page, Year.new())
+  expect page.lines == [
+    "",
+    "  Family  Seats  Ranking, best first (+ seats gained if that dish wins)",
+    "  Oodles      9  noodles+4 > lentils+2 > pears",
+    "  Pippins    13  pears+4   > noodles   > lentils",
+    "  Rumbles    13  lentils+4 > pears+2   > noodles",
+    "  Dollops     5  noodles+2 > lentils   > pears",
+    "  Brambles    8  noodles   > lentils   > pears",
+    "  Motes       3  noodles   > lentils   > pears",
+    "",
+    "The Clerk murmurs that they could be led to noodles, pears or lentils.",
+  ]
+}
+
+test "an outcome gives each round, the hankering, and the reason for each change" {
+  var page = Page.new(), year = Year.new()
+  read_outcome(edit page, Year.new(), year.sit([:noodles, :lentils, :pears]))
+  expect page.lines == [
+    "",
+    "Round 1: noodles win.",
+    "  noodles  38  Oodles 9, Pippins 13, Dollops 5, Brambles 8, Motes 3",
+    "  lentils  13  Rumbles 13",
+    "Round 2: pears win.",
+    "  noodles  25  Oodles 9, Dollops 5, Brambles 8, Motes 3",
+    "  pears    26  Pippins 13, Rumbles 13",
+    "",
+    "Wren has a sudden hankering for pears. She eats one under the table, and",
+    "plants the pips in a boot.",
+    "",
+    "  Oodles      9 ->  8  went without",
+    "  Pippins    13 -> 17  fed by the pears",
+    "  Rumbles    13 -> 15  fed by the pears",
+    "  Dollops     5 ->  4  went without",
+    "  Brambles    8 ->  7  went without",
+    "  Motes       3 ->  2  went without",
+  ]
+}
+
+test "a tie is announced as one" {
+  round = Round { holder: :soup, challenger: :lentils, for_holder: 3, for_challenger: 3 }
+  expect verdict(round) == "a tie, so soup stays on"
+}

@@ -1,0 +1,38 @@
+// Lays out text for a terminal of 80 columns.
+import unicode/wrapping
+
+const width = 78
+
+pub type Page { pub readonly lines: List<Text> = [] }
+
+pub fn Page.new() -> Page { Page {} }
+
+pub fn Page.line(edit self, text: Str) { @lines.push(text.trim_end()) }
+
+pub fn Page.gap(edit self) { @line("") }
+
+pub fn Page.heading(edit self, title: Str) {
+  @gap()
+  @line("== {title} ".pad_end(width, '='))
+}
+
+pub fn Page.paragraph(edit self, text: Str) {
+  @gap()
+  @labeled("", text)
+}
+
+// Wraps the text beside its label. The text's own line breaks count as spaces.
+pub fn Page.labeled(edit self, label: Str, text: Str) {
+  room = F64(width - label.size)
+  rows = wrapping.at_spaces(text.replace("\n", " "), room, word => F64(word.char_count()))
+  for index, row in rows {
+    @line(if index == 0 { label + row } else { " ".repeat(label.size) + row })
+  }
+}
+
+// Joins the items as in "a, b and c".
+pub fn listed(items: [Text], conjunction: Str = "and") -> Text {
+  if items.size < 2 { return items.join("") }
+  last = items.size - 1
+  "{items[..last].join(", ")} {conjunction} {items[last]}"
+}
