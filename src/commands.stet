@@ -1,0 +1,29 @@
+// Reads a line that the player typed.
+import ./dishes { Dish }
+
+pub type Command = go_on | order(List<Dish>) | rankings | rules | help | quit
+
+pub type Unclear = not_a_dish
+
+const separators = ascii_set(" \t\r,.;>")
+const fillers: List<Text> = ["", "and", "then", "the", "vs"]
+
+pub fn parse(line: Str) -> Command {
+  plain = line.lower_ascii().replace("barley soup", "soup")
+  words = plain.split_in(separators).filter(word => not fillers.has(word))
+  match words {
+    [] | ["next"] => :go_on
+    ["table"] => :rankings
+    ["rules"] => :rules
+    ["help"] | ["?"] => :help
+    ["quit"] | ["q"] | ["exit"] => :quit
+    else => :order(words.map(parse_dish))
+  }
+}
+
+// No two dishes begin with the same letter.
+fn parse_dish(word: Str) -> Dish {
+  if word == "barley" { return :soup }
+  if word == "yoghurt" { return :yogurt }
+  Dish.all.first_where(dish => dish.name.starts_with(word)) else fail Unclear.not_a_dish
+}

@@ -1,0 +1,15 @@
+test parse {
+  "noodles pears lentils"               => :order([:noodles, :pears, :lentils])
+  " N,p  L "                            => :order([:noodles, :pears, :lentils])
+  "Barley soup vs pear, then the cake." => :order([:soup, :pears, :cake])
+  "barley b yoghurt"                    => :order([:soup, :berries, :yogurt])
+  ""                                    => :go_on
+  "QUIT"                                => :quit
+}
+
+expect parse("noodles pizza") fails :not_a_dish
+
+test "a dish's first letter is enough" {
+  dish = each(Dish.all)
+  expect parse(dish.name.first_bytes(1)) == :order([dish])
+}

@@ -1,0 +1,99 @@
+// The conversation with the player: a line comes in, and a page goes out.
+import ./clerk
+import ./commands { Unclear }
+import ./chamber { Change }
+import ./dishes { Dish }
+import ./guide
+import ./page { Page }
+import ./year { BadOrder, Year }
+
+// A recess keeps one result on the screen until the player is ready for the next sitting. It holds
+// the changes that will be announced when that opens.
+type Stage = recess(List<Change>) | in_session | ended
+
+pub type Game { year: Year, stage: Stage }
+
+type InRecess {}
+
+pub fn Game.new() -> Game { Game { year: Year.new(), stage: :recess([]) } }
+
+pub fn Game.has_ended(self) -> Bool { @stage is :ended }
+
+pub fn Game.welcome(self) -> Page {
+  var page = Page.new()
+  guide.welcome(edit page)
+  @prompt(edit page)
+  page
+}
+
+pub fn Game.answer(edit self, line: Str) -> Page {
+  require not @has_ended()
+
+  var page = Page.new()
+  @obey(edit page, line) catch problem {
+    page.paragraph(match problem {
+      Unclear(unclear) => explain_unclear(unclear)
+      BadOrder(bad) => "Point of order: {explain_bad_order(bad)}."
+      InRecess(_) => "The house isn't sitting just now."
+    })
+  }
+
+  @prompt(edit page)
+  page
+}
+
+fn Game.obey(edit self, edit page: Page, line: Str) {
+  match commands.parse(line) {
+    :help => guide.help(edit page)
+    :rules => guide.rules(edit page)
+    :quit => @adjourn(edit page)
+    :go_on => @go_on(edit page)
+    _ if @stage is not :in_session => fail InRecess {}
+    :order(order) => @hold_vote(edit page, order)
+    :rankings => clerk.read_rankings(edit page, @year)
+  }
+}
+
+fn Game.go_on(edit self, edit page: Page) {
+  :recess(event_changes) = @stage else return
+  if @year.is_over() { return @adjourn(edit page) }
+  clerk.open_sitting(edit page, @year, event_changes)
+  @stage = :in_session
+}
+
+fn Game.hold_vote(edit self, edit page: Page, order: [Dish]) {
+  before = @year
+  outcome = @year.sit(order)
+  clerk.read_outcome(edit page, before, outcome)
+  @stage = :recess(outcome.event_changes)
+}
+
+fn Game.adjourn(edit self, edit page: Page) {
+  page.paragraph("The house is adjourned. Wren has a sandwich, and is perfectly all right.")
+  @stage = :ended
+}
+
+fn Game.prompt(self, edit page: Page) {
+  match @stage {
+    :recess(_) => page.paragraph("Press Enter to go on.")
+    :in_session => page.paragraph(
+      "In what order, Chair? Name {clerk.names(@year.sitting().menu())}. (Or: help.)"
+    )
+    :ended => {}
+  }
+}
+
+fn explain_unclear(unclear: Unclear) -> Text {
+  match unclear {
+    :not_a_dish =>
+      "The Clerk can't find that among the dishes or the commands. Type help for a list."
+  }
+}
+
+fn explain_bad_order(bad: BadOrder) -> Text {
+  match bad {
+    :not_on_menu(dish) => "today's menu has no {dish.title}"
+    :repeated(dish) => "you have named {dish.name} more than once"
+    :left_out(dishes) => "you have left out {clerk.names(dishes)}"
+  }
+}
