@@ -54,7 +54,30 @@ pub fn read_outcome(edit page: Page, year: Year, outcome: Outcome) {
   read_changes(edit page, :lunch(winner), outcome.lunch_changes)
 }
 
-pub fn read_vote(edit page: Page, chamber: Chamber, held: Vote) {
+pub fn read_rehearsal(edit page: Page, chamber: Chamber, rehearsed: Vote) {
+  read_vote(edit page, chamber, rehearsed)
+  page.paragraph("So it would be {rehearsed.winner.title}. The Clerk rubs it out again.")
+}
+
+pub fn read_pairs(edit page: Page, year: Year) {
+  menu = year.sitting().menu()
+  page.paragraph("The Clerk counts heads, or what pass for them.")
+  for index, dish in menu {
+    for rival_index, rival in menu {
+      round = vote.count(year.chamber, dish, rival)
+      score = "{round.for_holder} to {round.for_challenger}"
+      if round.for_holder > round.for_challenger {
+        page.line("  {dish.name.pad_end(7)} would beat {rival.name.pad_end(7)}  {score}")
+      } else if round.for_holder == round.for_challenger and index < rival_index {
+        page.line(
+          "  {dish.name.pad_end(7)} would tie  {rival.name.pad_end(7)}  {score} (the earlier stays on)"
+        )
+      }
+    }
+  }
+}
+
+fn read_vote(edit page: Page, chamber: Chamber, held: Vote) {
   page.gap()
   for index, round in held.rounds {
     Round { holder, challenger, for_holder, for_challenger } = round

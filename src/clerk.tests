@@ -43,3 +43,13 @@ test "a tie is announced as one" {
   round = Round { holder: :soup, challenger: :lentils, for_holder: 3, for_challenger: 3 }
   expect verdict(round) == "a tie, so soup stays on"
 }
+
+test "the count shows the first day's majorities running in a circle" {
+  var page = Page.new()
+  read_pairs(edit page, Year.new())
+  expect page.lines[2..] == [
+    "  noodles would beat lentils  38 to 13",
+    "  pears   would beat noodles  26 to 25",
+    "  lentils would beat pears    38 to 13",
+  ]
+}

@@ -1,7 +1,15 @@
 // Reads a line that the player typed.
 import ./dishes { Dish }
 
-pub type Command = go_on | order(List<Dish>) | rankings | rules | help | quit
+pub type Command =
+  | go_on
+  | order(List<Dish>)
+  | rehearse(List<Dish>)
+  | count
+  | rankings
+  | rules
+  | help
+  | quit
 
 pub type Unclear = not_a_dish
 
@@ -13,6 +21,8 @@ pub fn parse(line: Str) -> Command {
   words = plain.split_in(separators).filter(word => not fillers.has(word))
   match words {
     [] | ["next"] => :go_on
+    ["try", ..] => :rehearse(words[1..].map(parse_dish))
+    ["count"] => :count
     ["table"] => :rankings
     ["rules"] => :rules
     ["help"] | ["?"] => :help

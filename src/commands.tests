@@ -4,6 +4,8 @@ test parse {
   "Barley soup vs pear, then the cake." => :order([:soup, :pears, :cake])
   "barley b yoghurt"                    => :order([:soup, :berries, :yogurt])
   ""                                    => :go_on
+  "try c y"                             => :rehearse([:cake, :yogurt])
+  "count"                               => :count
   "QUIT"                                => :quit
 }
 

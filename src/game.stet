@@ -50,6 +50,8 @@ fn Game.obey(edit self, edit page: Page, line: Str) {
     :go_on => @go_on(edit page)
     _ if @stage is not :in_session => fail InRecess {}
     :order(order) => @hold_vote(edit page, order)
+    :rehearse(order) => clerk.read_rehearsal(edit page, @year.chamber, @year.rehearse(order))
+    :count => clerk.read_pairs(edit page, @year)
     :rankings => clerk.read_rankings(edit page, @year)
   }
 }

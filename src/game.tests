@@ -18,7 +18,9 @@ test first_reply {
 
 test "nothing but a whole order changes the year" {
   var game = first_sitting()
-  _ = game.answer(each("", "help", "rules", "table", "n", "n p l l", "pizza"))
+  _ = game.answer(
+    each("", "help", "rules", "table", "count", "try", "try n p l", "n", "n p l l", "pizza")
+  )
   expect game == first_sitting()
 }
 
@@ -31,4 +33,10 @@ test "no vote is held before its rankings have been shown" {
 test "any line gets an answer" (line: Text) {
   var game = first_sitting()
   expect not game.answer(line).lines.is_empty()
+}
+
+test "a rehearsal shows the rounds that the real vote then has" {
+  var game = first_sitting()
+  rehearsed = game.answer("try l n p").lines
+  expect game.answer("l n p").lines[..7] == rehearsed[..7]
 }

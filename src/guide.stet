@@ -27,6 +27,8 @@ pub fn help(edit page: Page) {
 const commands: List<(Text, Text)> = [
   ("pears lentils noodles", "Hold the vote in that order. Name all of the day's dishes."),
   ("p l n", "The same. First letters will do (s for soup)."),
+  ("count", "See how each pair of dishes would go."),
+  ("try p l n", "See how an order would go, without holding the vote."),
   ("table", "See the seats and rankings again."),
   ("rules", "Read how votes are counted, and how seats change."),
   ("quit", "Leave. The year isn't saved."),
