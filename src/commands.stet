@@ -1,17 +1,19 @@
 // Reads a line that the player typed.
 import ./dishes { Dish }
+import ./families { Family }
 
 pub type Command =
   | go_on
   | order(List<Dish>)
   | rehearse(List<Dish>)
   | count
+  | why(List<Family>)
   | rankings
   | rules
   | help
   | quit
 
-pub type Unclear = not_a_dish
+pub type Unclear = not_a_dish | not_a_family
 
 const separators = ascii_set(" \t\r,.;>")
 const fillers: List<Text> = ["", "and", "then", "the", "vs"]
@@ -23,6 +25,8 @@ pub fn parse(line: Str) -> Command {
     [] | ["next"] => :go_on
     ["try", ..] => :rehearse(words[1..].map(parse_dish))
     ["count"] => :count
+    ["why"] => :why(Family.all)
+    ["why", name] => :why([parse_family(name)])
     ["table"] => :rankings
     ["rules"] => :rules
     ["help"] | ["?"] => :help
@@ -36,4 +40,8 @@ fn parse_dish(word: Str) -> Dish {
   if word == "barley" { return :soup }
   if word == "yoghurt" { return :yogurt }
   Dish.all.first_where(dish => dish.name.starts_with(word)) else fail Unclear.not_a_dish
+}
+
+fn parse_family(word: Str) -> Family {
+  Family.all.first_where(family => family.name.starts_with(word)) else fail Unclear.not_a_family
 }

@@ -6,10 +6,13 @@ test parse {
   ""                                    => :go_on
   "try c y"                             => :rehearse([:cake, :yogurt])
   "count"                               => :count
+  "why the Motes"                       => :why([:motes])
   "QUIT"                                => :quit
 }
 
+expect parse("why") == :why(Family.all)
 expect parse("noodles pizza") fails :not_a_dish
+expect parse("why not") fails :not_a_family
 
 test "a dish's first letter is enough" {
   dish = each(Dish.all)

@@ -5,6 +5,7 @@ import ./chamber { Change }
 import ./dishes { Dish }
 import ./guide
 import ./page { Page }
+import ./reasons
 import ./year { BadOrder, Year }
 
 // A recess keeps one result on the screen until the player is ready for the next sitting. It holds
@@ -52,6 +53,9 @@ fn Game.obey(edit self, edit page: Page, line: Str) {
     :order(order) => @hold_vote(edit page, order)
     :rehearse(order) => clerk.read_rehearsal(edit page, @year.chamber, @year.rehearse(order))
     :count => clerk.read_pairs(edit page, @year)
+    :why(families) => for family in families {
+      reasons.give_reasons(edit page, family, @year.sitting().menu())
+    }
     :rankings => clerk.read_rankings(edit page, @year)
   }
 }
@@ -87,6 +91,7 @@ fn Game.prompt(self, edit page: Page) {
 
 fn explain_unclear(unclear: Unclear) -> Text {
   match unclear {
+    :not_a_family => "No family answers to that name. Type why by itself to hear from them all."
     :not_a_dish =>
       "The Clerk can't find that among the dishes or the commands. Type help for a list."
   }

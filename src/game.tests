@@ -19,7 +19,7 @@ test first_reply {
 test "nothing but a whole order changes the year" {
   var game = first_sitting()
   _ = game.answer(
-    each("", "help", "rules", "table", "count", "try", "try n p l", "n", "n p l l", "pizza")
+    each("", "help", "rules", "table", "why", "count", "try", "try n p l", "n", "n p l l", "pizza")
   )
   expect game == first_sitting()
 }

@@ -29,6 +29,7 @@ const commands: List<(Text, Text)> = [
   ("p l n", "The same. First letters will do (s for soup)."),
   ("count", "See how each pair of dishes would go."),
   ("try p l n", "See how an order would go, without holding the vote."),
+  ("why, or why motes", "Hear the reasons behind all the rankings, or one."),
   ("table", "See the seats and rankings again."),
   ("rules", "Read how votes are counted, and how seats change."),
   ("quit", "Leave. The year isn't saved."),

@@ -1,0 +1,6 @@
+test "a family explains today's dishes, best first" {
+  var page = Page.new()
+  give_reasons(edit page, :motes, [:yogurt, :lentils])
+  expect page.lines[2..]
+    == ["  1. lentils  (they're small too.)", "  2. yogurt   (it's full of new people.)"]
+}
