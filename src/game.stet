@@ -3,9 +3,11 @@ import ./clerk
 import ./commands { Unclear }
 import ./chamber { Change }
 import ./dishes { Dish }
+import ./families { Family }
 import ./guide
 import ./page { Page }
 import ./reasons
+import ./recovery
 import ./year { BadOrder, Year }
 
 // A recess keeps one result on the screen until the player is ready for the next sitting. It holds
@@ -71,6 +73,10 @@ fn Game.hold_vote(edit self, edit page: Page, order: [Dish]) {
   before = @year
   outcome = @year.sit(order)
   clerk.read_outcome(edit page, before, outcome)
+  if before.mender is none and @year.mender is some(mender) {
+    recovery.tell(edit page, mender, outcome.lunch_changes[Int(Family.motes)].after)
+  }
+
   @stage = :recess(outcome.event_changes)
 }
 
