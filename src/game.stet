@@ -5,6 +5,7 @@ import ./chamber { Change }
 import ./dishes { Dish }
 import ./families { Family }
 import ./guide
+import ./letter
 import ./page { Page }
 import ./reasons
 import ./recovery
@@ -64,9 +65,13 @@ fn Game.obey(edit self, edit page: Page, line: Str) {
 
 fn Game.go_on(edit self, edit page: Page) {
   :recess(event_changes) = @stage else return
-  if @year.is_over() { return @adjourn(edit page) }
-  clerk.open_sitting(edit page, @year, event_changes)
-  @stage = :in_session
+  if @year.is_over() {
+    letter.write(edit page, @year)
+    @stage = :ended
+  } else {
+    clerk.open_sitting(edit page, @year, event_changes)
+    @stage = :in_session
+  }
 }
 
 fn Game.hold_vote(edit self, edit page: Page, order: [Dish]) {
