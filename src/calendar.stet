@@ -63,7 +63,7 @@ const spring: List<Sitting> = [
         :motes,
         """
           (sorry. it's only that barley is what we live on. we do the mending, you see. if she were
-          ever poorly, seven of us could darn her whole lining. it may never come up.)
+          ever poorly, ten of us could darn her whole lining. it may never come up.)
           """,
       ),
       (
@@ -75,15 +75,15 @@ const spring: List<Sitting> = [
       ),
     ],
     lunches: [
-      (:noodles, "She and Grandpa race one each. Grandpa is held up by his mustache."),
-      (:lentils, "She digs a harbor in them, and sails a crust into it."),
-      (:yogurt, "She licks the lid first. There is a proper way to do things."),
       (
         :soup,
         """
           "It's got little pillows in," she says. Grandpa has to look out of the window for a bit.
           """,
       ),
+      (:noodles, "She and Grandpa race one each. Grandpa is held up by his mustache."),
+      (:lentils, "She digs a harbor in them, and sails a crust into it."),
+      (:yogurt, "She licks the lid first. There is a proper way to do things."),
     ],
   },
   Sitting {
@@ -98,10 +98,10 @@ const spring: List<Sitting> = [
       (:motes, "(we're anybody.)"),
     ],
     lunches: [
+      (:soup, "The tooth goes clink on the spoon. She rings Grandpa so that he can hear the gap."),
       (:noodles, "The tooth drops out, and leaves a gap exactly one noodle wide."),
       (:pears, "The tooth comes out in the second slice. She is thrilled, and finishes the pear."),
       (:lentils, "The tooth drops into the bowl. The search takes the whole family."),
-      (:soup, "The tooth goes clink on the spoon. She rings Grandpa so that he can hear the gap."),
     ],
   },
 ]
@@ -118,6 +118,7 @@ const summer: List<Sitting> = [
       (:oodles, "TWO MILES? Right. Fine. We're being brave. Berries, please!"),
     ],
     lunches: [
+      (:soup, `She drinks it from the lid of the flask and says "Ahh," just as he does.`),
       (:pears, "Grandpa opens a tin with his penknife. She is allowed to drink the juice."),
       (
         :lentils,
@@ -126,7 +127,6 @@ const summer: List<Sitting> = [
           """,
       ),
       (:berries, "She picks twenty strawberries. Three of them reach the basket."),
-      (:soup, `She drinks it from the lid of the flask and says "Ahh," just as he does.`),
     ],
   },
   Sitting {
@@ -171,10 +171,10 @@ const summer: List<Sitting> = [
       (:motes, "(he brought the pot. all this way. it had its own seat belt.)"),
     ],
     lunches: [
+      (:soup, "It's ready at three. They eat it in the tent, listening to the rain begin."),
       (:pears, "It is warm from the car. She gives the core to a pony, with a flat hand."),
       (:lentils, "They taste of smoke. She asks why they can't be burnt like this at home."),
       (:berries, "She goes back into the hedge. Only her boots can be seen."),
-      (:soup, "It's ready at three. They eat it in the tent, listening to the rain begin."),
     ],
   },
 ]
@@ -238,6 +238,7 @@ const autumn: List<Sitting> = [
       ),
     ],
     lunches: [
+      (:soup, "She has stirred it herself, on a chair. He says it's the best present he's had."),
       (:pears, "They're off Grandpa's own tree. She sticks a candle in his."),
       (
         :lentils,
@@ -245,7 +246,6 @@ const autumn: List<Sitting> = [
           She arranges hers into a 74. The 4 is backward, and he won't hear of changing it.
           """,
       ),
-      (:soup, "She has stirred it herself, on a chair. He says it's the best present he's had."),
       (:cake, "She gets the slice that says PY BIR, and helps him with the last thirty candles."),
     ],
   },
@@ -292,12 +292,13 @@ const winter: List<Sitting> = [
       (
         :motes,
         """
-          (we've got our needles out, just in case. it takes seven of us, counted after lunch on the
+          (we've got our needles out, just in case. it takes ten of us, counted after lunch on the
           day the medicine ends.)
           """,
       ),
     ],
     lunches: [
+      (:soup, "Grandpa fills her bowl, feels her forehead, and has a word with Mum."),
       (:noodles, "She eats them on Mum's lap, though she is much too big, and stays there."),
       (:pears, "They're baked, with cinnamon. She falls asleep holding the spoon."),
       (
@@ -307,7 +308,6 @@ const winter: List<Sitting> = [
           """,
       ),
       (:yogurt, "She takes it under the table, where it's quieter, and leans on the dog."),
-      (:soup, "Grandpa fills her bowl, feels her forehead, and has a word with Mum."),
     ],
   },
   Sitting {
@@ -329,6 +329,7 @@ const winter: List<Sitting> = [
       ),
     ],
     lunches: [
+      (:soup, "Grandpa has come on the first bus. He holds the bowl, and she holds his sleeve."),
       (:noodles, "She has them plain, on the sofa, one at a time."),
       (
         :pears,
@@ -337,7 +338,6 @@ const winter: List<Sitting> = [
           """,
       ),
       (:yogurt, "It's cool, and needs no chewing. She manages the whole pot."),
-      (:soup, "Grandpa has come on the first bus. He holds the bowl, and she holds his sleeve."),
     ],
   },
   Sitting {
@@ -358,15 +358,15 @@ const winter: List<Sitting> = [
       (
         :motes,
         """
-          (it's tonight. if there are seven of us we'll do it. if not, we'll show the others how.)
+          (it's tonight. if there are ten of us we'll do it. if not, we'll show the others how.)
           """,
       ),
     ],
     lunches: [
+      (:soup, "She finishes the bowl, and asks if there are any more pillows."),
       (:noodles, "Halfway down the bowl there is a small slurp. Mum looks up and smiles."),
       (:pears, "She eats three slices, and makes the fourth into a smile."),
       (:lentils, "They're cooked very soft. She digs a small harbor, for a small boat."),
-      (:soup, "She finishes the bowl, and asks if there are any more pillows."),
     ],
     ends_earache: true,
   },
@@ -418,10 +418,10 @@ const winter: List<Sitting> = [
       (:motes, "(we don't mind what wins. well. soup. but we don't mind.)"),
     ],
     lunches: [
+      (:soup, `"Of all the things you could have had," says Grandpa, and blows his nose.`),
       (:noodles, "Long ones, for a long life. She has to stand on her chair to find the end."),
       (:pears, "She saves the pips. She has plans for an orchard, now that she's older."),
       (:lentils, "She counts them to a hundred without a slip, and then gets a bigger spoon."),
-      (:soup, `"Of all the things you could have had," says Grandpa, and blows his nose.`),
       (:cake, "It's shaped like a snail. She has the first slice early, to check it."),
     ],
   },

@@ -6,7 +6,7 @@ import ./families { Family }
 import ./vote { Vote }
 
 // The Motes' speeches spell this number out.
-pub const motes_to_mend = 7
+pub const motes_to_mend = 10
 
 pub type Year {
   pub readonly chamber: Chamber,
@@ -66,7 +66,7 @@ pub fn Year.rehearse(self, order: [Dish]) -> Vote {
 
 // If the Motes are too few, they teach the largest of the other families.
 fn choose_mender(chamber: Chamber) -> Family {
-  claim (result == :motes) == (chamber.seats(:motes) >= 7)
+  claim (result == :motes) == (chamber.seats(:motes) >= 10)
 
   if chamber.seats(:motes) >= motes_to_mend { return :motes }
   others = Family.all.filter(family => family != :motes)

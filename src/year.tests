@@ -28,6 +28,23 @@ test "the Motes do the mending if they were kept going on soup" {
   expect year_of([:noodles]).mender == :oodles
 }
 
+test "the Motes' night takes some cunning: reading out the menu isn't enough" {
+  expect year_of([]).mender != :motes
+}
+
+test "soup that only starts with the medicine comes too late for the Motes" {
+  var chamber = Chamber.new()
+  for index, sitting in sittings[..12] {
+    if sitting.event is some(event) { _ = chamber.apply(event) }
+
+    // Before then they get cake when there is any, and no other dish feeds them.
+    second_best: Dish = if sitting.menu().has(:cake) { :cake } else { :pears }
+    _ = chamber.apply(:lunch(if index >= 10 { :soup } else { second_best }))
+  }
+
+  expect choose_mender(chamber) != :motes
+}
+
 test "any orders bring the year to its end, with Wren well" (numbers: [u8; 14]) {
   var year = Year.new()
   for number in numbers { _ = year.sit(order_numbered(year, number)) }
