@@ -42,7 +42,7 @@ const spring: List<Sitting> = [
           """,
       ),
       (:dollops, "We came with her first milk, dear. Failing yogurt, noodles. Nice and soft."),
-      (:brambles, "No berries yet on any vine? Then noodles, which at least can twine."),
+      (:brambles, "No berries yet on any vine? / Then noodles, which at least can twine."),
       (:motes, "(we were hoping for soup. but noodles sometimes come in some. so, noodles.)"),
     ],
     lunches: [
@@ -114,7 +114,7 @@ const summer: List<Sitting> = [
       are in, and there's a flask in the shed. The nearest noodle is two miles away.
       """,
     speeches: [
-      (:brambles, "All winter long we sat and sighed. The strawberries! Fling the gullet wide!"),
+      (:brambles, "All winter long we sat and sighed. / The berries come! Now open wide!"),
       (:oodles, "TWO MILES? Right. Fine. We're being brave. Berries, please!"),
     ],
     lunches: [
@@ -137,7 +137,7 @@ const summer: List<Sitting> = [
       """,
     event: :berry_glut,
     speeches: [
-      (:brambles, "Shove up, shove up, and pass the cream! Our cousins have arrived downstream!"),
+      (:brambles, "Shove up, shove up, and pass the cream! / Our cousins have arrived downstream!"),
       (
         :rumbles,
         """
@@ -263,7 +263,7 @@ const autumn: List<Sitting> = [
           entertain.
           """,
       ),
-      (:brambles, "The hedge is bare, the year is late. Try yogurt: it's a berry's mate."),
+      (:brambles, "The hedge is bare, the year is late. / Try yogurt: it's a berry's mate."),
     ],
     lunches: [
       (:noodles, "They both have noodle mustaches, and are both called Grandpa."),
@@ -351,7 +351,7 @@ const winter: List<Sitting> = [
       (
         :pippins,
         """
-          We shall vote for pears, as we have said. But barley is our second choice, Chair, should
+          We shall vote for pears, as one does. But barley is our second choice, Chair, should
           anyone wish to make use of that.
           """,
       ),
@@ -414,7 +414,7 @@ const winter: List<Sitting> = [
           always noticed.
           """,
       ),
-      (:brambles, "One lunch is left of being six. Go on, then, Chair. Perform your tricks."),
+      (:brambles, "One lunch is left of being six. / Go on, then, Chair. Perform your tricks."),
       (:motes, "(we don't mind what wins. well. soup. but we don't mind.)"),
     ],
     lunches: [

@@ -93,9 +93,8 @@ fn Game.adjourn(edit self, edit page: Page) {
 fn Game.prompt(self, edit page: Page) {
   match @stage {
     :recess(_) => page.paragraph("Press Enter to go on.")
-    :in_session => page.paragraph(
-      "In what order, Chair? Name {clerk.names(@year.sitting().menu())}. (Or: help.)"
-    )
+    :in_session =>
+      page.paragraph("In what order, Chair? Name {clerk.names(@year.sitting().menu())}.")
     :ended => {}
   }
 }

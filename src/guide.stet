@@ -16,7 +16,9 @@ pub fn welcome(edit page: Page) {
     """)
   page.paragraph("""
     On most days Wren has a bit of everything, and no seats change hands. These are the other days.
+    When the house is sitting, you can type:
     """)
+  help(edit page)
 }
 
 pub fn help(edit page: Page) {
@@ -25,13 +27,14 @@ pub fn help(edit page: Page) {
 }
 
 const commands: List<(Text, Text)> = [
-  ("pears lentils noodles", "Hold the vote in that order. Name all of the day's dishes."),
+  ("pears lentils noodles", "Hold the vote, with the day's dishes in that order."),
   ("p l n", "The same. First letters will do (s for soup)."),
   ("count", "See how each pair of dishes would go."),
   ("try p l n", "See how an order would go, without holding the vote."),
   ("why, or why motes", "Hear the reasons behind all the rankings, or one."),
   ("table", "See the seats and rankings again."),
   ("rules", "Read how votes are counted, and how seats change."),
+  ("help", "See this list again."),
   ("quit", "Leave. The year isn't saved."),
 ]
 

@@ -23,7 +23,7 @@ pub fn write(edit page: Page, year: Year) {
   for family in Family.all {
     seats = year.chamber.seats(family)
     page.gap()
-    page.labeled("  {seats} {family.title}:".pad_end(15), message(family, fortune(seats)))
+    page.labeled("  {family.title}:".pad_end(12), message(family, fortune(seats)))
   }
 
   page.paragraph("""
@@ -121,13 +121,13 @@ table message(family: Family, fortune: Fortune) -> Str {
     """
 
   :brambles | :few         => """
-    We're down to roots, but roots will do. We'll see you when the hedge turns blue.
+    We're down to roots, but roots will do. / We'll see you when the hedge turns blue.
     """
   :brambles | :comfortable => """
-    May all your knees be slightly scratched, and all your summers go unmatched.
+    May all your knees be slightly scratched, / and all your summers go unmatched.
     """
   :brambles | :crowded     => """
-    We've overgrown the aisle and wall. Grow wild, dear Wren, and brave, and tall.
+    We've overgrown the aisle and wall. / Grow wild, dear Wren, and brave, and tall.
     """
 
   :motes    | :few         => """

@@ -21,10 +21,12 @@ pub fn Page.paragraph(edit self, text: Str) {
   @labeled("", text)
 }
 
-// Wraps the text beside its label. The text's own line breaks count as spaces.
+// Wraps the text beside its label. The text's own line breaks count as spaces, and " / " ends a
+// line of verse.
 pub fn Page.labeled(edit self, label: Str, text: Str) {
   room = F64(width - label.size)
-  rows = wrapping.at_spaces(text.replace("\n", " "), room, word => F64(word.char_count()))
+  flowed = text.replace("\n", " ").replace(" / ", "\n")
+  rows = wrapping.at_spaces(flowed, room, word => F64(word.char_count()))
   for index, row in rows {
     @line(if index == 0 { label + row } else { " ".repeat(label.size) + row })
   }

@@ -9,3 +9,9 @@ test "wrapped text hangs beside its label" {
   page.labeled("Motes: ", "barley\n".repeat(11))
   expect page.lines == ["Motes:" + " barley".repeat(10), "       barley"]
 }
+
+test "a couplet has two lines" {
+  var page = Page.new()
+  page.labeled("> ", "O seed! / Indeed.")
+  expect page.lines == ["> O seed!", "  Indeed."]
+}

@@ -75,17 +75,17 @@ table reason(family: Family, dish: Dish) -> Str {
   :dollops  | :soup    => "He does make it nicely. We just worry that it's hot."
   :dollops  | :berries => "She does love them. We can't help thinking of the laundry."
 
-  :brambles | :berries => "O purple thumb! O scratch! O seed! What other lunch could poets need?"
-  :brambles | :yogurt  => "A cool white page, a field of snow, and now and then there's jam below."
-  :brambles | :soup    => "The barley grew beside our hedge. We used to wave across the edge."
+  :brambles | :berries => "O purple thumb! O scratch! O seed! / What other lunch could poets need?"
+  :brambles | :yogurt  => "A cool white page, a field of snow, / and now and then there's jam below."
+  :brambles | :soup    => "The barley grew beside our hedge. / We used to wave across the edge."
   :brambles | :noodles => """
-    They loop, they sprawl, they won't lie flat. A bramble has to honor that.
+    They loop, they sprawl, they won't lie flat. / A bramble has to honor that.
     """
-  :brambles | :cake    => "We love a cake, we truly do. We only wish that it were blue."
+  :brambles | :cake    => "We love a cake, we truly do. / We only wish that it were blue."
   :brambles | :lentils => """
-    A worthy pulse, both mild and gentle, but very little rhymes with lentil.
+    A worthy pulse, both mild and gentle, / but very little rhymes with lentil.
     """
-  :brambles | :pears   => "A noble fruit, but hung so high, a hedge can only look and sigh."
+  :brambles | :pears   => "A noble fruit, but hung so high, / a hedge can only look and sigh."
 
   :motes    | :soup    => "(the barley has a sort of thread in it. it's what we darn with.)"
   :motes    | :cake    => """
