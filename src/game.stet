@@ -50,6 +50,7 @@ fn Game.obey(edit self, edit page: Page, line: Str) {
   match commands.parse(line) {
     :help => guide.help(edit page)
     :rules => guide.rules(edit page)
+    :quit if @year.is_over() => @go_on(edit page)  // Nobody who got this far misses the letter.
     :quit => @adjourn(edit page)
     :go_on => @go_on(edit page)
     _ if @stage is not :in_session => fail InRecess {}

@@ -1,3 +1,5 @@
+import ./chairs { year_of }
+
 fn first_sitting() -> Game {
   var game = Game.new()
   _ = game.answer("")
@@ -39,4 +41,10 @@ test "a rehearsal shows the rounds that the real vote then has" {
   var game = first_sitting()
   rehearsed = game.answer("try l n p").lines
   expect game.answer("l n p").lines[..7] == rehearsed[..7]
+}
+
+test "leaving after the last vote still brings the letter" {
+  var game = Game { year: year_of([]), stage: :recess([]) }
+  expect game.answer("quit").lines.has("Dear Wren,")
+  expect game.has_ended()
 }
