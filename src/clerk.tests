@@ -1,3 +1,5 @@
+import ./chairs { order_for }
+
 test "the rankings show all that's needed to foresee a vote" {
   var page = Page.new()
   read_rankings(edit page, Year.new())
@@ -52,4 +54,21 @@ test "the count shows the first day's majorities running in a circle" {
     "  pears   would beat noodles  26 to 25",
     "  lentils would beat pears    38 to 13",
   ]
+}
+
+test "the count lists each pair once, ties included" {
+  var ties = 0
+  for wish in Dish.all {
+    var year = Year.new()
+    while not year.is_over() {
+      var page = Page.new()
+      read_pairs(edit page, year)
+      dishes = year.sitting().menu().size
+      expect page.lines[2..].size == dishes * (dishes - 1) / 2
+      ties += page.lines.count(line => line.contains("would tie"))
+      _ = year.sit(order_for(year, [wish]))
+    }
+  }
+
+  expect ties > 0
 }
