@@ -14,3 +14,18 @@
    winning, soon I can arrange nothing else.
 6. However I play, Wren recovers, no family dies out, and the letter is written.
 7. No food is shamed, and nor is Wren for eating it.
+
+## Other rules
+- A dish gives 4 seats to the family whose favorite it is, and 2 to one other. Cake gives 2 to all.
+- A family that lunch doesn't feed loses 1 seat, and 1 more for every full 10 that it holds.
+- Seasons act before the vote. The gluts of July and August each add 3 Brambles and 1 Oodle. On
+  Grandpa's birthday and Wren's, cake batter adds 1 to each family. The medicine comes in January.
+- Any dish can take over as noodles do. Changing menus and seasons give the chair ways back.
+- Before each vote, the Clerk says which dishes some order would lead to, but not which order.
+- The Motes do the mending if there are 10 or more after lunch at the 12th sitting. Otherwise the
+  largest other family does (in a tie, the first listed), and Wren takes a week in place of a night.
+- There is no score. The letter lists the year's lunches and names the mender, and each family's
+  part depends on whether it ends with up to 4 seats, up to 11, or more.
+- Case and commas don't matter, and any beginning of a dish's or a family's name will do.
+- Between sittings, only Enter (or `next`), `help`, `rules` and `quit` do anything.
+- The end of the input counts as `quit`. After the last vote, that still brings the letter.
