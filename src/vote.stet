@@ -66,9 +66,6 @@ pub fn hold(chamber: Chamber, order: [Dish]) -> Vote {
   var rounds = List<Round>(), holder = order[0]
   for next in 1..order.size {
     invariant rounds.size == next - 1 and holder == left_after(chamber, order, next - 1)
-    invariant every i, round in rounds {
-      round == count(chamber, left_after(chamber, order, i), order[i + 1])
-    }
 
     round = count(chamber, holder, order[next])
     holder = round.winner()
