@@ -39,7 +39,7 @@ The program reads and prints whole lines, so a game can be piped in. This one ge
   It foresees each round and each lunch's gains and losses, checks that no seat changes without a
   printed reason, and expects the recovery and the letter.
 - Which dishes the Clerk says are within reach, and the effects of the berry glut and cake batter.
-- The balance: the first day can go three ways, two wins for noodles force a third, and the Motes
-  need soup from before the earache to do the mending.
+- The balance: the first day can go three ways, opening with noodles twice forces a third win, and
+  the Motes need soup from before the earache to do the mending.
 
 That no food is shamed was checked by reading.
