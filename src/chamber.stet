@@ -13,6 +13,20 @@ pub type Cause = lunch(Dish) | berry_glut | cake_batter | medicine
 
 pub data Change { family: Family, before: Int, after: Int }
 
+// The Standing Orders on seats, as a player would work them out by hand. The numbers are written
+// out again here, so that a slip in the code can't change both.
+pub spec fn seats_due(cause: Cause, family: Family, seats: Int) -> Int {
+  match cause {
+    :lunch(dish) if helping(family, dish) is some(gain) => seats + gain
+    :lunch(_) => max(seats - 1 - seats / 10, 1)
+    :berry_glut if family == :brambles => seats + 3
+    :berry_glut if family == :oodles => seats + 1
+    :berry_glut => seats
+    :cake_batter => seats + 1
+    :medicine => (seats + 1) / 2
+  }
+}
+
 pub fn Chamber.new() -> Chamber { Chamber.seated_by(family => family.first_seats) }
 
 pub fn Chamber.seated_by(seats: fn(Family) -> Seats) -> Chamber {
@@ -38,6 +52,7 @@ table windfall(family: Family) -> Int {
 
 fn seats_after(cause: Cause, family: Family, seats: Seats) -> Int {
   claim result >= 1
+  claim result == seats_due(cause, family, seats)
 
   match cause {
     :lunch(dish) => seats + (helping(family, dish) else -hunger(seats))
@@ -53,6 +68,11 @@ pub fn Chamber.apply(edit self, cause: Cause) -> List<Change> {
   claim every family: Family {
     result[Int(family)]
       == Change { family, before: (old self).seats(family), after: @seats(family) }
+  }
+
+  // Each family gains or loses just what the Standing Orders say.
+  claim every family: Family {
+    @seats(family) == seats_due(cause, family, (old self).seats(family))
   }
 
   // Lunch gives more seats to exactly the families that it feeds.

@@ -48,3 +48,15 @@ pub table helping(family: Family, dish: Dish) -> Int? {
   _         | :cake                => 2
   _         | _                    => none
 }
+
+// Cake gives 2 seats to all. Any other dish gives 4 to the family whose favorite it is, 2 to one
+// other, and nothing to the rest.
+pub proof fn helpings_are_as_promised(family: Family, dish: Dish) {
+  claim helping(family, :cake) == 2
+  claim (helping(family, dish) == 4) == (family.ranking[0] == dish)
+  claim if helping(family, dish) is some(gain) { gain == 2 or gain == 4 }
+  claim if dish != :cake {
+    Family.all.count(each => helping(each, dish) == 4) == 1
+      and Family.all.count(each => helping(each, dish) == 2) == 1
+  }
+}
