@@ -13,6 +13,10 @@ pub type Cause = lunch(Dish) | berry_glut | cake_batter | medicine
 
 pub data Change { family: Family, before: Int, after: Int }
 
+pub spec fn Change.goes(self, family: Family, from: Int, to: Int) -> Bool {
+  @family == family and @before == from and @after == to
+}
+
 // The Standing Orders on seats, as a player would work them out by hand. The numbers are written
 // out again here, so that a slip in the code can't change both.
 pub spec fn seats_due(cause: Cause, family: Family, seats: Int) -> Int {

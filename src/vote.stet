@@ -26,6 +26,11 @@ pub spec fn left_after(chamber: Chamber, order: [Dish], rounds: Int) -> Dish {
   if beats(chamber, order[rounds], holder) { order[rounds] } else { holder }
 }
 
+// An order is whole if it has each dish on the menu once, and nothing else.
+pub spec fn is_whole_order(menu: [Dish], order: [Dish]) -> Bool {
+  order.all(dish => menu.has(dish)) and menu.all(dish => order.count(each => each == dish) == 1)
+}
+
 pub fn count(chamber: Chamber, holder: Dish, challenger: Dish) -> Round {
   claim result.holder == holder and result.challenger == challenger
   claim result.for_holder == backing(chamber, holder, challenger)

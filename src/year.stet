@@ -1,9 +1,9 @@
 // The state of a game, which moves on by one sitting for each order that the chair gives.
 import ./calendar { Sitting, sittings }
-import ./chamber { Chamber, Change }
+import ./chamber { Cause, Chamber, Change, seats_due }
 import ./dishes { Dish }
 import ./families { Family }
-import ./vote { Vote }
+import ./vote { Vote, is_whole_order }
 
 // The Motes' speeches spell this number out.
 pub const motes_to_mend = 10
@@ -41,10 +41,7 @@ pub fn Year.sitting(self) -> Sitting {
 }
 
 fn check_order(menu: [Dish], order: [Dish]) {
-  // An order is accepted exactly when it has each dish on the menu once, and nothing else.
-  claim succeeds
-    == (order.all(dish => menu.has(dish))
-      and menu.all(dish => order.count(each => each == dish) == 1))
+  claim succeeds == is_whole_order(menu, order)
 
   if order.first_where(dish => not menu.has(dish)) is some(stray) {
     fail BadOrder.not_on_menu(stray)
@@ -60,6 +57,11 @@ fn check_order(menu: [Dish], order: [Dish]) {
 
 // Returns how today's vote would go.
 pub fn Year.rehearse(self, order: [Dish]) -> Vote {
+  require not @is_over()
+
+  claim succeeds == is_whole_order(@sitting().menu(), order)
+  claim if succeeds { result == vote.hold(@chamber, order) }
+
   check_order(@sitting().menu(), order)
   vote.hold(@chamber, order)
 }
@@ -73,13 +75,52 @@ fn choose_mender(chamber: Chamber) -> Family {
   others.max_by(family => chamber.seats(family)) else panic("there are five other families")
 }
 
+// The seats that a family has once a dish has been eaten, and before the next season.
+spec fn seats_after_lunch(year: Year, dish: Dish, family: Family) -> Int {
+  seats_due(:lunch(dish), family, year.chamber.seats(family))
+}
+
+// The season that opens the sitting after this one, if there is one.
+spec fn next_season(year: Year) -> Cause? {
+  if year.lunches.size + 1 < sittings.size { sittings[year.lunches.size + 1].event } else { none }
+}
+
 pub fn Year.sit(edit self, order: [Dish]) -> Outcome {
   require not @is_over()
 
+  // A whole order is always accepted, and any other changes nothing.
+  claim succeeds == is_whole_order((old self).sitting().menu(), order)
   claim if fails { identical(self, old self) }
+
+  // The vote goes as it does in a rehearsal, and its winner is lunch.
+  claim if succeeds { result.vote == vote.hold(old @chamber, order) }
   claim if succeeds {
     result.vote.winner == vote.left_after(old @chamber, order, order.size - 1)
       and @lunches == old @lunches + [result.vote.winner]
+  }
+
+  // The seats change by that lunch, then by the next season, and by nothing else.
+  claim if succeeds {
+    every family: Family {
+      fed = seats_after_lunch(old self, result.vote.winner, family)
+      @chamber.seats(family)
+        == if next_season(old self) is some(season) { seats_due(season, family, fed) } else { fed }
+    }
+  }
+
+  // The changes that are reported lead from the old seats, through lunch, to the new ones.
+  claim if succeeds {
+    result.lunch_changes.size == 6
+      and result.event_changes.size == if next_season(old self) is none { 0 } else { 6 }
+  }
+
+  claim if succeeds {
+    every family: Family {
+      fed = seats_after_lunch(old self, result.vote.winner, family)
+      result.lunch_changes[Int(family)].goes(family, (old @chamber).seats(family), fed)
+        and (next_season(old self) is none
+          or result.event_changes[Int(family)].goes(family, fed, @chamber.seats(family)))
+    }
   }
 
   held = @rehearse(order)
