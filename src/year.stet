@@ -21,6 +21,9 @@ pub type Year {
   }
   claim if @lunches.size == sittings.size { @mender is not none }
 
+  // She recovers after the 12th lunch, and no sooner.
+  claim (@mender is not none) == (@lunches.size >= 12)
+
 // Everything that followed from one order, for the player to be told.
 pub data Outcome {
   vote: Vote,
@@ -66,9 +69,21 @@ pub fn Year.rehearse(self, order: [Dish]) -> Vote {
   vote.hold(@chamber, order)
 }
 
+// The Motes mend if there are 10 or more. Otherwise the largest other family does, and in a tie,
+// the first listed.
+spec fn should_mend(mender: Family, seats: fn(Family) -> Int) -> Bool {
+  if seats(:motes) >= 10 { return mender == :motes }
+  mender != :motes and every other: Family {
+    if other != :motes {
+      seats(other) < seats(mender) or (seats(other) == seats(mender) and Int(mender) <= Int(other))
+    }
+  }
+}
+
 // If the Motes are too few, they teach the largest of the other families.
 fn choose_mender(chamber: Chamber) -> Family {
   claim (result == :motes) == (chamber.seats(:motes) >= 10)
+  claim should_mend(result, family => chamber.seats(family))
 
   if chamber.seats(:motes) >= motes_to_mend { return :motes }
   others = Family.all.filter(family => family != :motes)
@@ -121,6 +136,14 @@ pub fn Year.sit(edit self, order: [Dish]) -> Outcome {
         and (next_season(old self) is none
           or result.event_changes[Int(family)].goes(family, fed, @chamber.seats(family)))
     }
+  }
+
+  // The mender is chosen by the seats after the 12th lunch, and is never changed.
+  claim if succeeds and @lunches.size == 12 {
+    @mender is some(mender)
+      and should_mend(mender, family => seats_after_lunch(old self, result.vote.winner, family))
+  } else {
+    @mender == old @mender
   }
 
   held = @rehearse(order)

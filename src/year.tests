@@ -28,6 +28,17 @@ test "the Motes do the mending if they were kept going on soup" {
   expect year_of([:noodles]).mender == :oodles
 }
 
+fn mender_among(seats: [Int; 6]) -> Family {
+  choose_mender(Chamber.seated_by(family => seats[Int(family)]))
+}
+
+test mender_among {
+  [30, 1, 1, 1, 1, 10] => :motes
+  [2, 3, 8, 4, 5, 9]   => :rumbles
+  [2, 3, 3, 7, 7, 1]   => :dollops
+  [1, 1, 1, 1, 1, 1]   => :oodles
+}
+
 test "the Motes' night takes some cunning: reading out the menu isn't enough" {
   expect year_of([]).mender != :motes
 }
