@@ -26,6 +26,10 @@ pub spec fn left_after(chamber: Chamber, order: [Dish], rounds: Int) -> Dish {
   if beats(chamber, order[rounds], holder) { order[rounds] } else { holder }
 }
 
+spec fn leads_to(chamber: Chamber, order: [Dish], dish: Dish) -> Bool {
+  order.size > 0 and left_after(chamber, order, order.size - 1) == dish
+}
+
 // An order is whole if it has each dish on the menu once, and nothing else.
 pub spec fn is_whole_order(menu: [Dish], order: [Dish]) -> Bool {
   order.all(dish => menu.has(dish)) and menu.all(dish => order.count(each => each == dish) == 1)
@@ -82,12 +86,60 @@ pub fn hold(chamber: Chamber, order: [Dish]) -> Vote {
 
 // Returns every order that the dishes could be put in. The longest menu has 120.
 pub fn orders(menu: [Dish]) -> List<List<Dish>> {
+  claim every order in result { is_whole_order(menu, order) }
+  claim every order: List<Dish> {
+    if is_whole_order(menu, order) { result.has(order) }
+  }
+
   if menu.is_empty() { return [[]] }
-  menu.flat_map(last => orders(menu.filter(dish => dish != last)).map(rest => rest + [last]))
+  var found = List<List<Dish>>()
+  for at, last in menu {
+    invariant every order in found { is_whole_order(menu, order) }
+    invariant every order: List<Dish> {
+      if is_whole_order(menu, order) and menu[..at].has(order[order.size - 1]) { found.has(order) }
+    }
+
+    rests = orders(menu.filter(dish => dish != last))
+    ending_here = rests.map(rest => rest + [last])
+    prove every rest in rests { is_whole_order(menu, rest + [last]) } by {
+      ends_with(menu, rest, last)
+    }
+
+    prove every order: List<Dish> {
+      if is_whole_order(menu, order) and order.last() == last { ending_here.has(order) }
+    } by {
+      rest = order[..order.size - 1]
+      prove order == rest + [last]
+      ends_with(menu, rest, last)
+      prove rests.has(rest)
+    }
+
+    found.append(ending_here)
+  }
+
+  found
+}
+
+// A whole order is a whole order of the other dishes, and then its last.
+proof fn ends_with(menu: [Dish], rest: [Dish], last: Dish) {
+  claim is_whole_order(menu, rest + [last])
+    == (menu.has(last) and is_whole_order(menu.filter(dish => dish != last), rest))
 }
 
 // Returns the dishes that win under at least one order.
 pub fn within_reach(chamber: Chamber, menu: [Dish]) -> List<Dish> {
+  // Some order really leads to each dish that's named.
+  claim every dish in result {
+    any order: List<Dish> {
+      is_whole_order(menu, order) and leads_to(chamber, order, dish)
+    }
+  }
+
+  // No order leads to a dish that isn't named.
+  claim every order: List<Dish>, dish: Dish {
+    if is_whole_order(menu, order) and leads_to(chamber, order, dish) { result.has(dish) }
+  }
+
   winners = orders(menu).map(order => hold(chamber, order).winner)
   menu.filter(dish => winners.has(dish))
 }
