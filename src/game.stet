@@ -9,6 +9,7 @@ import ./letter
 import ./page { Page }
 import ./reasons
 import ./recovery
+import ./vote { is_whole_order, left_after }
 import ./year { BadOrder, Year }
 
 // A recess keeps one result on the screen until the player is ready for the next sitting. It holds
@@ -16,6 +17,7 @@ import ./year { BadOrder, Year }
 type Stage = recess(List<Change>) | in_session | ended
 
 pub type Game { year: Year, stage: Stage }
+  claim if @stage is :in_session { not @year.is_over() }
 
 type InRecess {}
 
@@ -30,8 +32,28 @@ pub fn Game.welcome(self) -> Page {
   page
 }
 
-pub fn Game.answer(edit self, line: Str) -> Page {
+pub fn Game.answer(edit self, line: Str) -> Page uses nothing {
   require not @has_ended()
+
+  // The order is the chair's only power. A whole one that's given in session decides lunch, and no
+  // other line changes the year.
+  claim if commands.parse(line) returns :order(order)
+      and old @stage is :in_session
+      and is_whole_order((old @year).sitting().menu(), order) {
+    @year.lunches == old @year.lunches + [left_after(old @year.chamber, order, order.size - 1)]
+  } else {
+    identical(@year, old @year)
+  }
+
+  // Nobody who gets through the last vote leaves without the letter.
+  claim if @has_ended() and @year.is_over() { letter.write called }
+
+  // The night is told once, after the 12th lunch, with the real mender and number of Motes.
+  claim recovery.tell.calls.size
+    == if (old @year).lunches.size == 11 and @year.lunches.size == 12 { 1 } else { 0 }
+  claim every recovery.tell(_, mender, motes) returned _ {
+    @year.mender == mender and motes == @year.chamber.seats(:motes)
+  }
 
   var page = Page.new()
   @obey(edit page, line) catch problem {
