@@ -13,6 +13,42 @@ fn reply(edit game: Game, line: Str) -> List<Text> {
   lines.map(printed => printed.words().list().join(" "))
 }
 
+// The numbers in the printed Standing Orders.
+data Rules {
+  loss: Int,
+  further_loss: Int,
+  per_full: Int,
+  glut_brambles: Int,
+  glut_oodles: Int,
+  batter: Int,
+  motes_to_mend: Int,
+}
+
+// The words that this player's pencil follows. Each # is a number that's read from the screen.
+const rules_as_understood = """
+  1. The first two dishes meet. The winner meets the third, and so on. The last winner is lunch.
+  2. Each family casts one vote per seat, always for the dish that it ranks higher.
+  3. In a tie, the dish that was named earlier stays on.
+  4. A family that lunch feeds gains the seats shown beside that dish in its ranking.
+  5. A family that goes without loses # seat, and # more for every full # that it holds.
+  6. No family ever loses its last seat.
+  7. The seasons act before the vote. A berry glut adds # Brambles and # Oodle. Cake batter adds #
+  to each family. Medicine takes half of each family, sparing the odd one out.
+  8. Wren always gets better. If there are # Motes or more after lunch on a medicine's last day,
+  they are the ones who help her.
+  """
+
+fn read_rules(lines: [Text]) -> Rules {
+  words = lines.join(" ").words().list()
+  wording = words.map(word => if word.to_int() is none { "{word}" } else { "#" }).join(" ")
+  expect wording.contains(rules_as_understood.replace("\n", " "))
+
+  numbers = words.filter_map(word => word.to_int())
+  [loss, further_loss, per_full, glut_brambles, glut_oodles, batter, motes_to_mend] =
+    numbers else panic("the Standing Orders have seven numbers")
+  Rules { loss, further_loss, per_full, glut_brambles, glut_oodles, batter, motes_to_mend }
+}
+
 fn read_benches(lines: [Text]) -> List<Bench> {
   top = lines.find_where(line => line.starts_with("Family Seats")) else panic("no rankings")
   lines[top + 1..top + 7].map(line => {
@@ -51,47 +87,109 @@ fn check_rounds(lines: [Text], benches: [Bench], order: [Text]) -> Text {
   holder
 }
 
-// Follows each line such as "Motes 3 -> 2 went without", which has to give a reason.
-fn follow_changes(edit seats: Map<Text, Int>, lines: [Text]) {
-  for line in lines {
-    [family, before, "->", after, _, ..] = line.words().list() else continue
-    expect seats.get(family) == number(before)
-    seats[family] = number(after)
-  }
-}
+// A line such as "Motes 3 -> 2 went without".
+data Change { family: Text, before: Int, after: Int, reason: Text }
 
-fn seats_after_lunch(bench: Bench, winner: Str) -> Int {
-  if bench.ranking.first_where(entry => entry.0 == winner) is some((_, some(gain))) {
-    expect gain > 0
-    return bench.seats + gain
-  }
-
-  max(bench.seats - 1 - bench.seats / 10, 1)
-}
-
-test "a careful player foresees every number in the year" (picks: [[u8; 5]; 14]) {
-  var game = Game.new(), seats = Map<Text, Int>(), recoveries = 0
-  for day, todays_picks in picks {
-    opening = reply(edit game, "")
-    follow_changes(edit seats, opening)
-    benches = read_benches(opening)
-    shown = Map.of(benches, bench => (bench.family, bench.seats))
-    if day == 0 { seats = copy shown }
-    expect shown == seats
-
-    var unnamed = benches[0].ranking.map(entry => entry.0), order = List<Text>()
-    for pick in todays_picks[..unnamed.size] {
-      order.push(unnamed.remove(Int(pick) % unnamed.size))
+fn read_changes(lines: [Text]) -> List<Change> {
+  lines.filter(line => line.contains("->")).map(line => {
+    words = line.words().list()
+    Change {
+      family: words[0],
+      before: number(words[1]),
+      after: number(words[3]),
+      reason: words[4..].join(" "),
     }
+  })
+}
 
+fn Bench.goes_to(self, after: Int, reason: Str) -> Change {
+  Change { family: @family, before: @seats, after, reason }
+}
+
+fn Bench.at_lunch(self, rules: Rules, winner: Str) -> Change {
+  if @ranking.first_where(entry => entry.0 == winner) is some((_, some(gain))) {
+    expect gain > 0
+    return @goes_to(@seats + gain, "fed by the {winner.replace("soup", "barley soup")}")
+  }
+
+  if @seats == 1 {
+    return @goes_to(1, "went without, but the last one holds on")
+  }
+
+  @goes_to(@seats - rules.loss - rules.further_loss * (@seats / rules.per_full), "went without")
+}
+
+type Season = berry_glut | cake_batter | medicine
+
+// Sittings are numbered from 1, as they are on the screen.
+table season_at(sitting: Int) -> Season? {
+  5 or 6  => :berry_glut
+  8 or 14 => :cake_batter
+  11      => :medicine
+  else    => none
+}
+
+fn Bench.in_season(self, rules: Rules, season: Season) -> Change? {
+  match season {
+    :berry_glut => match @family {
+      "Brambles" => @goes_to(@seats + rules.glut_brambles, "fed by the berry glut")
+      "Oodles" => @goes_to(@seats + rules.glut_oodles, "fed by the berry glut")
+      else => none
+    }
+    :cake_batter => @goes_to(@seats + rules.batter, "fed by a lick of cake batter")
+    :medicine if @seats == 1 => @goes_to(1, "the last one hid from the medicine")
+    :medicine => @goes_to(@seats.ceil_div(2), "halved by the medicine")
+  }
+}
+
+// The lines have to announce just these changes, which are then made to the benches.
+fn check_changes(edit benches: List<Bench>, lines: [Text], foreseen: [Change]) {
+  expect read_changes(lines) == foreseen
+  for edit bench in benches {
+    if foreseen.first_where(change => change.family == bench.family) is some(change) {
+      bench.seats = change.after
+    }
+  }
+}
+
+fn seating(benches: [Bench]) -> List<(Text, Int)> {
+  benches.map(bench => (bench.family, bench.seats))
+}
+
+fn menu_of(benches: [Bench]) -> List<Text> { benches[0].ranking.map(entry => entry.0) }
+
+// `choose` gives the order for each sitting, from its number and its rankings.
+fn play_year(choose: fn(Int, [Bench]) -> List<Text>) {
+  var game = Game.new(), benches = List<Bench>(), recoveries = 0
+  rules = read_rules(reply(edit game, "rules"))
+  for sitting in 1..=14 {
+    opening = reply(edit game, "")
+    by_season = benches.filter_map(bench => bench.in_season(rules, try season_at(sitting)))
+    check_changes(edit benches, opening, by_season)
+    shown = read_benches(opening)
+    if sitting > 1 { expect seating(shown) == seating(benches) }
+    benches = shown
+
+    order = choose(sitting, benches)
     outcome = reply(edit game, order.join(" "))
     winner = check_rounds(outcome, benches, order)
-    follow_changes(edit seats, outcome)
-    expect seats == Map.of(benches, bench => (bench.family, seats_after_lunch(bench, winner)))
+    by_lunch = benches.map(bench => bench.at_lunch(rules, winner))
+    check_changes(edit benches, outcome, by_lunch)
     recoveries += outcome.join(" ").count("Wren feels better")
   }
 
   expect recoveries == 1
   expect reply(edit game, "").has("Dear Wren,")
   expect game.has_ended()
+}
+
+test "a careful player foresees every number in the year" (picks: [[u8; 5]; 14]) {
+  play_year((sitting, benches) => {
+    var unnamed = menu_of(benches), order = List<Text>()
+    for pick in picks[sitting - 1][..unnamed.size] {
+      order.push(unnamed.remove(Int(pick) % unnamed.size))
+    }
+
+    order
+  })
 }
