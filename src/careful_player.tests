@@ -7,6 +7,10 @@ data Bench { family: Text, seats: Int, ranking: List<(Text, Int?)> }
 
 fn number(word: Str) -> Int { word.to_int() else panic("a number was expected") }
 
+fn title(dish: Str) -> Text {
+  if dish == "soup" { "barley soup" } else { dish }
+}
+
 fn reply(edit game: Game, line: Str) -> List<Text> {
   lines = game.answer(line).lines
   expect lines.all(printed => printed.size < 80 and printed.is_ascii() and not printed.has('\n'))
@@ -62,28 +66,97 @@ fn read_benches(lines: [Text]) -> List<Bench> {
   })
 }
 
+fn Bench.backs(self, dish: Str, rival: Str) -> Bool {
+  @ranking.first_where(entry => entry.0 == dish or entry.0 == rival) is some((first, _))
+    and first == dish
+}
+
 fn votes(benches: [Bench], dish: Str, rival: Str) -> Int {
-  benches.sum(bench => {
-    pair = bench.ranking.filter(entry => entry.0 == dish or entry.0 == rival)
-    if pair[0].0 == dish { bench.seats } else { 0 }
-  })
+  benches.sum(bench => if bench.backs(dish, rival) { bench.seats } else { 0 })
+}
+
+// One side of a round, such as "pears 26 Pippins 13, Rumbles 13".
+fn side(benches: [Bench], dish: Str, rival: Str) -> Text {
+  backers = benches.filter(bench => bench.backs(dish, rival))
+  names = backers.map(bench => " {bench.family} {bench.seats}").join(",")
+  "{dish} {votes(benches, dish, rival)}{names}"
+}
+
+fn menu_of(benches: [Bench]) -> List<Text> { benches[0].ranking.map(entry => entry.0) }
+
+// Where one order would lead.
+data Plan { order: List<Text>, winner: Text }
+
+fn all_plans(benches: [Bench]) -> List<Plan> {
+  menu = menu_of(benches)
+  var plans = menu.map(dish => Plan { order: [dish], winner: dish })
+  for _ in 1..menu.size {
+    plans = plans.flat_map(plan => {
+      menu.filter(dish => not plan.order.has(dish)).map(dish => {
+        wins = votes(benches, dish, plan.winner) > votes(benches, plan.winner, dish)
+        Plan { order: plan.order + [dish], winner: if wins { dish } else { plan.winner } }
+      })
+    })
+  }
+
+  plans
+}
+
+// The Clerk has to name just the dishes that some order leads to.
+fn check_reach(lines: [Text], benches: [Bench]) {
+  winners = Set.of(all_plans(benches).map(plan => plan.winner))
+  lead_in = if winners.size == 1 { "every order ends in " } else { "they could be led to " }
+  remark = lines.join(" ").cut_text(lead_in).1 else panic("the Clerk said otherwise")
+  named = remark.cut('.').0.replace(" or ", ", ").split_text(", ").map(dish => "{dish}")
+  expect named.sorted() == winners.keys().sorted()
+}
+
+// The count has to give each pair once, with its votes.
+fn check_count(lines: [Text], benches: [Bench]) {
+  menu = menu_of(benches)
+  expect lines.count(line => line.contains(" would ")) == menu.size * (menu.size - 1) / 2
+  for dish in menu {
+    for rival in menu.filter(other => other != dish) {
+      ayes = votes(benches, dish, rival)
+      noes = votes(benches, rival, dish)
+      if ayes > noes {
+        expect lines.has("{dish} would beat {rival} {ayes} to {noes}")
+      }
+
+      if ayes == noes {
+        tie = "{ayes} to {noes} (the earlier stays on)"
+        expect lines.has("{dish} would tie {rival} {tie}")
+          or lines.has("{rival} would tie {dish} {tie}")
+      }
+    }
+  }
+}
+
+// Each family has to explain the dishes in the order of its ranking.
+fn check_why(edit game: Game, bench: Bench) {
+  lines = reply(edit game, "why {bench.family}")
+  expect lines[1].starts_with("The {bench.family}.")
+  for index, entry in bench.ranking {
+    expect lines.any(line => line.starts_with("{index + 1}. {entry.0} "))
+  }
 }
 
 // Returns the winner.
 fn check_rounds(lines: [Text], benches: [Bench], order: [Text]) -> Text {
+  expect lines.count(line => line.starts_with("Round ")) == order.size - 1
   var holder = order[0]
   for round in 1..order.size {
     challenger = order[round]
     staying = votes(benches, holder, challenger)
     leaving = votes(benches, challenger, holder)
     at = lines.find_where(line => line.starts_with("Round {round}:")) else panic("no such round")
-    expect lines[at + 1].words().list()[..2].join(" ") == "{holder} {staying}"
-    expect lines[at + 2].words().list()[..2].join(" ") == "{challenger} {leaving}"
+    expect lines[at + 1] == side(benches, holder, challenger)
+    expect lines[at + 2] == side(benches, challenger, holder)
     if leaving > staying { holder = challenger }
-    expect lines[at].contains(holder)
+    verdict = if leaving == staying { "a tie, so {holder} stay" } else { "{holder} win" }
+    expect lines[at].starts_with("Round {round}: {verdict}")
   }
 
-  expect lines.join(" ").replace("barley ", "").contains("hankering for {holder}.")
   holder
 }
 
@@ -109,7 +182,7 @@ fn Bench.goes_to(self, after: Int, reason: Str) -> Change {
 fn Bench.at_lunch(self, rules: Rules, winner: Str) -> Change {
   if @ranking.first_where(entry => entry.0 == winner) is some((_, some(gain))) {
     expect gain > 0
-    return @goes_to(@seats + gain, "fed by the {winner.replace("soup", "barley soup")}")
+    return @goes_to(@seats + gain, "fed by the {title(winner)}")
   }
 
   if @seats == 1 {
@@ -156,8 +229,6 @@ fn seating(benches: [Bench]) -> List<(Text, Int)> {
   benches.map(bench => (bench.family, bench.seats))
 }
 
-fn menu_of(benches: [Bench]) -> List<Text> { benches[0].ranking.map(entry => entry.0) }
-
 // `choose` gives the order for each sitting, from its number and its rankings.
 fn play_year(choose: fn(Int, [Bench]) -> List<Text>) {
   var game = Game.new(), benches = List<Bench>(), recoveries = 0
@@ -170,9 +241,19 @@ fn play_year(choose: fn(Int, [Bench]) -> List<Text>) {
     if sitting > 1 { expect seating(shown) == seating(benches) }
     benches = shown
 
+    check_reach(opening, benches)
+    check_count(reply(edit game, "count"), benches)
+    expect read_benches(reply(edit game, "table")) == benches
+    for bench in benches { check_why(edit game, bench) }
+
     order = choose(sitting, benches)
+    rehearsal = reply(edit game, "try {order.join(" ")}")
+    winner = check_rounds(rehearsal, benches, order)
+    expect rehearsal.join(" ").contains("So it would be {title(winner)}.")
+
     outcome = reply(edit game, order.join(" "))
-    winner = check_rounds(outcome, benches, order)
+    expect check_rounds(outcome, benches, order) == winner
+    expect outcome.join(" ").contains("hankering for {title(winner)}.")
     by_lunch = benches.map(bench => bench.at_lunch(rules, winner))
     check_changes(edit benches, outcome, by_lunch)
     recoveries += outcome.join(" ").count("Wren feels better")
@@ -191,5 +272,14 @@ test "a careful player foresees every number in the year" (picks: [[u8; 5]; 14])
     }
 
     order
+  })
+}
+
+// Random orders seldom let one dish take over, or keep the Motes going, so these years do.
+test "a careful player foresees a year spent on one dish" {
+  wish = each("noodles", "pears", "lentils", "yogurt", "berries", "soup", "cake")
+  play_year((_, benches) => {
+    plans = all_plans(benches)
+    (plans.first_where(plan => plan.winner == wish) else plans[0]).order
   })
 }
