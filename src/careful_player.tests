@@ -102,13 +102,18 @@ fn all_plans(benches: [Bench]) -> List<Plan> {
   plans
 }
 
+// Returns, sorted, the items of a list such as "a, b or c." that follows the lead-in.
+fn read_list(text: Str, lead_in: Str, conjunction: Str) -> List<Text> {
+  rest = text.cut_text(lead_in).1 else panic("the lead-in wasn't printed")
+  items = rest.cut('.').0.replace(" {conjunction} ", ", ")
+  items.split_text(", ").map(item => "{item}").sorted()
+}
+
 // The Clerk has to name just the dishes that some order leads to.
 fn check_reach(lines: [Text], benches: [Bench]) {
   winners = Set.of(all_plans(benches).map(plan => plan.winner))
   lead_in = if winners.size == 1 { "every order ends in " } else { "they could be led to " }
-  remark = lines.join(" ").cut_text(lead_in).1 else panic("the Clerk said otherwise")
-  named = remark.cut('.').0.replace(" or ", ", ").split_text(", ").map(dish => "{dish}")
-  expect named.sorted() == winners.keys().sorted()
+  expect read_list(lines.join(" "), lead_in, "or") == winners.keys().sorted()
 }
 
 // The count has to give each pair once, with its votes.
@@ -229,9 +234,44 @@ fn seating(benches: [Bench]) -> List<(Text, Int)> {
   benches.map(bench => (bench.family, bench.seats))
 }
 
+// Returns the mender. The benches are as they stand after lunch.
+fn check_night(lines: [Text], benches: [Bench], rules: Rules) -> Text {
+  story = lines.join(" ")
+  motes = benches[5].seats
+  if motes >= rules.motes_to_mend {
+    expect story.contains("There are {motes} Motes.")
+    expect story.contains("In the morning Wren feels better") and not story.contains("a week")
+    return "Motes"
+  }
+
+  var mender = benches[0]
+  for bench in benches[1..5] {
+    if bench.seats > mender.seats { mender = bench }
+  }
+
+  expect story.contains("The Motes number {motes}, and it takes {rules.motes_to_mend}.")
+  expect story.contains("pass their needles to the {mender.family}. The {mender.family} ")
+  expect story.contains("It takes a week") and not story.contains("In the morning")
+  mender.family
+}
+
+fn check_letter(lines: [Text], lunches: [Text], mender: Str) {
+  expect lines.has("Dear Wren,")
+  letter = lines.join(" ")
+  expect letter.contains("It was the {mender} who mended")
+
+  tallies = Set.of(lunches).keys().map(dish => match lunches.count(lunch => lunch == dish) {
+    1 => "{title(dish)} once"
+    2 => "{title(dish)} twice"
+    count => "{title(dish)} {count} times"
+  })
+
+  expect read_list(letter, "We asked for ", "and") == tallies.sorted()
+}
+
 // `choose` gives the order for each sitting, from its number and its rankings.
 fn play_year(choose: fn(Int, [Bench]) -> List<Text>) {
-  var game = Game.new(), benches = List<Bench>(), recoveries = 0
+  var game = Game.new(), benches = List<Bench>(), lunches = List<Text>(), mender = ""
   rules = read_rules(reply(edit game, "rules"))
   for sitting in 1..=14 {
     opening = reply(edit game, "")
@@ -256,11 +296,13 @@ fn play_year(choose: fn(Int, [Bench]) -> List<Text>) {
     expect outcome.join(" ").contains("hankering for {title(winner)}.")
     by_lunch = benches.map(bench => bench.at_lunch(rules, winner))
     check_changes(edit benches, outcome, by_lunch)
-    recoveries += outcome.join(" ").count("Wren feels better")
+    lunches.push(winner)
+
+    expect outcome.join(" ").count("Wren feels better") == if sitting == 12 { 1 } else { 0 }
+    if sitting == 12 { mender = check_night(outcome, benches, rules) }
   }
 
-  expect recoveries == 1
-  expect reply(edit game, "").has("Dear Wren,")
+  check_letter(reply(edit game, ""), lunches, mender)
   expect game.has_ended()
 }
 

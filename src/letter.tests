@@ -1,4 +1,4 @@
-import ./chairs { year_of }
+import ./chairs { order_numbered, year_of }
 
 expect lunches_asked_for([:cake, :soup, :pears, :soup, :pears, :soup])
   == "barley soup 3 times, pears twice and cake once"
@@ -18,4 +18,32 @@ test "the letter is just as fond, whichever dish the chair favored" {
   letter = letter_after([each(Dish.all)])
   expect letter.contains("it was all delicious") and letter.contains("With love")
   expect Family.all.all(family => letter.contains("{family.title}:"))
+}
+
+test fortune {
+  1  => :few
+  4  => :few
+  5  => :comfortable
+  11 => :comfortable
+  12 => :crowded
+  70 => :crowded
+}
+
+fn unwrapped(text: Str) -> Text { text.replace(" / ", " ").words().list().join(" ") }
+
+test "each family's part goes by the seats that it ends with" (numbers: [u8; 14]) {
+  var year = Year.new(), page = Page.new()
+  for number in numbers { _ = year.sit(order_numbered(year, number)) }
+  write(edit page, year)
+  letter = unwrapped(page.lines.join(" "))
+  for family in Family.all {
+    seats = year.chamber.seats(family)
+    band: Fortune = if seats <= 4 { :few } else if seats <= 11 { :comfortable } else { :crowded }
+    expect letter.contains("{family.title}: {unwrapped(message(family, band))}")
+  }
+}
+
+test "a family has something different to say in each band" {
+  family = each(Family.all)
+  expect Set.of(Fortune.all.map(band => "{message(family, band)}")).size == 3
 }
