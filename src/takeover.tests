@@ -1,0 +1,83 @@
+import ./chairs { order_for }
+import ./year { Year }
+
+fn Year.reach(self) -> List<Dish> { vote.within_reach(@chamber, @sitting().menu()) }
+
+// Every way in which a chair can come to this sitting, having taken noodles whenever they could be
+// had, and anything at all when they couldn't. Sittings are numbered from 1.
+fn noodle_years(sitting: Int) -> List<Year> {
+  var years: List<Year> = [Year.new()]
+  for _ in 1..sitting {
+    years = years.flat_map(year => {
+      choices: List<Dish> = if year.reach().has(:noodles) { [:noodles] } else { year.reach() }
+      choices.map(dish => after_lunches(year, [dish]))
+    })
+  }
+
+  years
+}
+
+fn after_lunches(start: Year, lunches: [Dish]) -> Year {
+  var year = start
+  for dish in lunches { expect year.sit(order_for(year, [dish])).vote.winner == dish }
+  year
+}
+
+// How many dishes are within reach, in each of those years.
+fn choices_left(sitting: Int) -> List<Int> { noodle_years(sitting).map(year => year.reach().size) }
+
+// The years branch in June, where the chair takes soup, pears, lentils or berries.
+test choices_left {
+  1  => [3]
+  2  => [4]
+  3  => [1]
+  4  => [4]
+  5  => [1, 4, 1, 1]
+  6  => [1, 1, 1, 1]
+  7  => [4, 4, 4, 4]
+  8  => [1, 1, 1, 1]
+  9  => [4, 4, 4, 4]
+  10 => [5, 5, 1, 1]
+  11 => [1, 2, 1, 1]
+  12 => [1, 1, 1, 1]
+  13 => [1, 1, 1, 1]
+  14 => [1, 1, 1, 1]
+}
+
+test "a chair who always takes noodles can have them whenever they're on the menu" {
+  for year in noodle_years(each(1..=14)) {
+    expect year.reach().has(:noodles) == year.sitting().menu().has(:noodles)
+  }
+}
+
+test "that chair can arrange nothing else in May, or from late January on" {
+  for year in noodle_years(each(3, 12, 13, 14)) { expect year.reach() == [:noodles] }
+}
+
+test "from late January on, that chair faces a majority of Oodles" {
+  for year in noodle_years(each(12..=14)) {
+    expect 2 * year.chamber.seats(:oodles) > year.chamber.total()
+  }
+}
+
+test "no other dish can take over by May" {
+  var year = Year.new()
+  for _ in 1..=3 {
+    reach = year.reach()
+    expect reach.size > 1 or year.lunches == [:noodles, :noodles]
+    year = after_lunches(year, [each(reach)])
+  }
+}
+
+fn reach_after(lunches: [Dish]) -> List<Dish> { after_lunches(Year.new(), lunches).reach() }
+
+// Each dish can come to be the only one within reach.
+test reach_after {
+  [:noodles, :noodles]                     => [:noodles]
+  [:pears, :soup, :soup, :soup, :pears, :pears, :pears, :pears] => [:pears]
+  [:lentils; 8]                            => [:lentils]
+  [:noodles, :yogurt, :soup, :berries, :berries, :berries] => [:yogurt]
+  [:lentils, :lentils, :noodles, :berries] => [:berries]
+  [:noodles, :soup, :soup, :soup, :berries, :berries, :yogurt, :soup, :yogurt, :soup] => [:soup]
+  [:noodles, :noodles, :noodles, :berries, :noodles, :berries, :noodles] => [:cake]
+}
