@@ -19,11 +19,11 @@ const separators = ascii_set(" \t\r,.;>")
 const fillers: List<Text> = ["", "and", "then", "the", "vs"]
 
 pub fn parse(line: Str) -> Command {
-  plain = line.lower_ascii().replace("barley soup", "soup")
+  plain = line.lower_ascii()
   words = plain.split_in(separators).filter(word => not fillers.has(word))
   match words {
     [] | ["next"] => :go_on
-    ["try", ..] => :rehearse(words[1..].map(parse_dish))
+    ["try", ..] => :rehearse(parse_dishes(words[1..]))
     ["count"] => :count
     ["why"] => :why(Family.all)
     ["why", name] => :why([parse_family(name)])
@@ -31,13 +31,23 @@ pub fn parse(line: Str) -> Command {
     ["rules"] => :rules
     ["help"] | ["?"] => :help
     ["quit"] | ["q"] | ["exit"] => :quit
-    else => :order(words.map(parse_dish))
+    else => :order(parse_dishes(words))
   }
 }
 
-// No two dishes begin with the same letter.
+fn parse_dishes(words: [Str]) -> List<Dish> {
+  var dishes = List<Dish>()
+  for at, word in words {
+    is_rest_of_title = at > 0 and words[at - 1] == "barley" and "soup".starts_with(word)
+    if not is_rest_of_title { dishes.push(parse_dish(word)) }
+  }
+
+  dishes
+}
+
+// No two dishes begin with the same letter, so b by itself is for berries, and not for barley.
 fn parse_dish(word: Str) -> Dish {
-  if word == "barley" { return :soup }
+  if word != "b" and "barley".starts_with(word) { return :soup }
   if word == "yoghurt" { return :yogurt }
   Dish.all.first_where(dish => dish.name.starts_with(word)) else fail Unclear.not_a_dish
 }

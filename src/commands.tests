@@ -18,3 +18,24 @@ test "a dish's first letter is enough" {
   dish = each(Dish.all)
   expect parse(dish.name.first_bytes(1)) == :order([dish])
 }
+
+test "any beginning of a dish's name will do, in any case" {
+  dish = each(Dish.all)
+  name = each(dish.name, dish.title)
+  typed = name.first_bytes(each(1..=name.size))
+
+  // By itself, b is for berries.
+  if not (dish == :soup and typed == "b") {
+    expect parse(each("{typed}", typed.upper_ascii())) == :order([dish])
+  }
+}
+
+test "any beginning of a family's name will do" {
+  family = each(Family.all)
+  expect parse("why {family.title.first_bytes(each(1..=family.title.size))}") == :why([family])
+}
+
+test "spaces and commas don't matter" {
+  gap = each(" ", "  ", ",", ", ", "\t")
+  expect parse(["pears", "barley", "soup", "cake"].join(gap)) == :order([:pears, :soup, :cake])
+}
