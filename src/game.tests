@@ -16,6 +16,7 @@ test first_reply {
   "n p p" => "Point of order: you have named pears more than once."
   "n p s" => "Point of order: today's menu has no barley soup."
   "n p l" => "Round 1: pears win."
+  "why x" => "No family answers to that name. Type why by itself to hear from them all."
 }
 
 test "nothing but a whole order changes the year" {
@@ -30,6 +31,28 @@ test "no vote is held before its rankings have been shown" {
   var game = Game.new()
   expect game.answer("n p l").lines[1] == "The house isn't sitting just now."
   expect game == Game.new()
+}
+
+test "between sittings, the other commands do nothing" {
+  var game = first_sitting()
+  _ = game.answer("n p l")
+  recess = copy game
+  line = each("count", "table", "why", "why motes", "try s n l y", "s n l y")
+  expect game.answer(line).lines[1] == "The house isn't sitting just now."
+  expect game == recess
+}
+
+test "between sittings, help and the rules can be read without going on" {
+  var game = Game.new()
+  (line, words) = each(("help", "See this list again."), ("rules", "Standing Orders"))
+  expect game.answer(line).lines.any(printed => printed.contains(words))
+  expect game == Game.new()
+}
+
+test "next does what Enter does" {
+  var game = Game.new()
+  _ = game.answer("next")
+  expect game == first_sitting()
 }
 
 test "any line gets an answer" (line: Text) {

@@ -18,3 +18,17 @@ grep -q 'The house is adjourned' out
 test "$(grep -c "can't find that" out)" = 2
 grep -q 'named pears more than once' out
 grep -q 'hankering for pears' out
+
+# A whole year, whose input ends straight after the last vote, still brings the letter.
+play_year() {
+  printf '\n%s\n' 'n p l' 's n l y' 's n p l' 's p l b' 'n p l b' 's p l b' 'n p l y' \
+    's p l c' 'n p l y' 's n p l y' 's n p y' 's n p l' 'n p l y' 's n p l c' | "$PROGRAM"
+}
+play_year > out
+test "$(grep -c 'sudden hankering for' out)" = 14
+test "$(grep -c '^== That Night' out)" = 1
+test "$(grep -c '^Dear Wren,$' out)" = 1
+
+# The same orders give the same year.
+play_year > again
+cmp out again
