@@ -26,20 +26,40 @@ The program reads and prints whole lines, so a game can be piped in. This one ge
 
 **Proved**
 - In each round, every seat is counted once, for the dish that its family ranks higher. Dishes meet
-  in the order given, a tie keeps the earlier one, and the last winner is lunch.
-- An order passes its check exactly when it names each of the day's dishes once. One that's refused
-  changes nothing.
-- Lunch gives more seats to exactly the families that it feeds. The medicine leaves half of each
-  family, rounded up. No family loses its last seat.
-- No year reaches its end without a family having been chosen to make Wren better.
-- The program draws no random numbers.
+  in the order given, a tie keeps the earlier one, and the last winner is lunch. A rehearsal is
+  counted in the same way.
+- During a sitting, an order is accepted exactly when it names each of the day's dishes once. No
+  other line changes the seats, the lunches or the mender.
+- After a vote, the seats change by the winning dish, then by the next sitting's season, and by
+  nothing else. Each gain and loss is just the size that NOTES.md gives, and the medicine leaves
+  half of each family, rounded up. A family that's fed always gains, and none loses its last seat.
+  The changes that are handed to the Clerk are the real ones.
+- A dish is found to be within reach exactly when some order leads to it.
+- Each lunch of noodles brings the Oodles nearer to a majority, or adds to it. While they have one,
+  every order that has noodles in it ends in noodles.
+- The mender is chosen once, by the seats after the 12th lunch: the Motes if there are 10 or more,
+  and otherwise the largest other family, or the first listed in a tie. That Night is told then and
+  only then, and is given that family and the real number of Motes.
+- A game that gets through the last vote doesn't end without writing the letter.
+- The program draws no random numbers, and its answer to a line reads no clock, file or setting.
+
+**Where the proofs stop**
+- They start from the command that a line was read as, and end at the numbers and names that are
+  handed over to be printed.
+- They take the rankings, the first seats, the menus and the dates of the seasons as written, and
+  likewise which second family each dish feeds.
+- They are about calls that return. That the program never crashes is only tested. Indexes, sums and
+  `require` lines are checked as it runs, wherever the compiler couldn't prove them.
 
 **Only tested**
-- Reading what you type, and all that's printed. One test plays whole years from the screen alone.
-  It foresees each round and each lunch's gains and losses, checks that no seat changes without a
-  printed reason, and expects the recovery and the letter.
-- Which dishes the Clerk says are within reach, and the effects of the berry glut and cake batter.
-- The balance: the first day can go three ways, opening with noodles twice forces a third win, and
-  the Motes need soup from before the earache to do the mending.
+- Reading what you type, and all that's printed. A careful player (src/careful_player.tests) plays
+  random years, and a year for each dish, from the screen alone. They take their numbers from the
+  printed Standing Orders. At every sitting they foresee each round, the count, the rehearsal, what
+  the Clerk says is within reach, and each change of seats with its reason. They also check what
+  That Night says, and the letter's lunches and mender.
+- That each family's part of the letter goes by its seats.
+- The balance. The first day can go three ways, each dish can come to be the only one within reach,
+  and the Motes need soup from before the earache to do the mending. What rule 5 in NOTES.md says of
+  a chair who always takes noodles is tested for every choice of lunches that such a chair has.
 
-That no food is shamed was checked by reading.
+That no food is shamed was checked by reading. A test only looks for a short list of unkind words.
