@@ -94,6 +94,7 @@ pub fn orders(menu: [Dish]) -> List<List<Dish>> {
   if menu.is_empty() { return [[]] }
   var found = List<List<Dish>>()
   for at, last in menu {
+    // So far, `found` has only whole orders, and has all those that end in an earlier dish.
     invariant every order in found { is_whole_order(menu, order) }
     invariant every order: List<Dish> {
       if is_whole_order(menu, order) and menu[..at].has(order[order.size - 1]) { found.has(order) }
