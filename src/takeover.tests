@@ -54,6 +54,12 @@ test "that chair can arrange nothing else in May, or from late January on" {
   for year in noodle_years(each(3, 12, 13, 14)) { expect year.reach() == [:noodles] }
 }
 
+test "after three wins for noodles, that chair can never arrange anything in their place" {
+  for year in noodle_years(each(4..=14)) {
+    if year.sitting().menu().has(:noodles) { expect year.reach() == [:noodles] }
+  }
+}
+
 test "from late January on, that chair faces a majority of Oodles" {
   for year in noodle_years(each(12..=14)) {
     expect 2 * year.chamber.seats(:oodles) > year.chamber.total()
@@ -80,4 +86,9 @@ test reach_after {
   [:lentils, :lentils, :noodles, :berries] => [:berries]
   [:noodles, :soup, :soup, :soup, :berries, :berries, :yogurt, :soup, :yogurt, :soup] => [:soup]
   [:noodles, :noodles, :noodles, :berries, :noodles, :berries, :noodles] => [:cake]
+}
+
+test "five lunches of noodles in a row don't hand the house to cake" {
+  until_november: List<Dish> = [:lentils, :soup, :soup, :soup, :lentils, :soup, :lentils, :soup]
+  expect reach_after(until_november + List.filled(5, Dish.noodles)) == [:noodles]
 }
