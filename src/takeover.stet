@@ -1,12 +1,19 @@
 // Why noodles take over. Nothing here runs: these are facts about the votes and the seats.
 import ./chamber { Chamber, seats_due }
 import ./dishes { Dish }
-import ./families { Family }
+import ./families { Family, ranks_above }
 import ./vote { is_whole_order, left_after }
 
 // How many more seats the Oodles have than all the other families together.
 spec fn oodles_lead(seats: fn(Family) -> Int) -> Int {
   Family.all.sum(family => if family == :oodles { seats(family) } else { -seats(family) })
+}
+
+// A lunch of noodles never adds a vote against noodles, whichever dish they meet next.
+pub proof fn noodles_feed_no_opponent(chamber: Chamber, family: Family, rival: Dish) {
+  claim if ranks_above(family, rival, :noodles) {
+    seats_due(:lunch(:noodles), family, chamber.seats(family)) <= chamber.seats(family)
+  }
 }
 
 // Every lunch of noodles brings the Oodles nearer to a majority, or adds to it.

@@ -1,3 +1,4 @@
+import ./calendar { sittings }
 import ./chairs { order_for }
 import ./year { Year }
 
@@ -91,4 +92,55 @@ test reach_after {
 test "five lunches of noodles in a row don't hand the house to cake" {
   until_november: List<Dish> = [:lentils, :soup, :soup, :soup, :lentils, :soup, :lentils, :soup]
   expect reach_after(until_november + List.filled(5, Dish.noodles)) == [:noodles]
+}
+
+// Every way in which the house can be seated at this sitting, if noodles have won whenever they
+// were on the menu, from sitting `since` on. Any dish may have won on the other days, even one that
+// was out of reach, so this covers every year that can be played.
+fn chambers_after_noodles(since: Int, sitting: Int) -> List<Chamber> {
+  var chambers: List<Chamber> = [Chamber.new()]
+  for day in 1..sitting {
+    menu = sittings[day - 1].menu()
+    winners: List<Dish> = if day >= since and menu.has(:noodles) { [:noodles] } else { menu }
+    var next = Set<Chamber>()
+    for before in chambers {
+      for winner in winners {
+        var after = copy before
+        _ = after.apply(:lunch(winner))
+        if sittings[day].event is some(season) { _ = after.apply(season) }
+        next.add(after)
+      }
+    }
+
+    chambers = next.keys()
+  }
+
+  chambers
+}
+
+fn check_takeover(since: Int, sitting: Int) {
+  menu = sittings[sitting - 1].menu()
+  for seated in chambers_after_noodles(since, sitting) {
+    expect vote.within_reach(seated, menu) == [:noodles]
+  }
+}
+
+fn noodle_days() -> List<Int> {
+  List
+    .filled_by(sittings.size, index => index + 1)
+    .filter(day => sittings[day - 1].menu().has(:noodles))
+}
+
+test "in any year, four lunches of noodles in a row leave nothing else within reach" {
+  set_time_limit(120s)
+
+  // Only from November on are noodles offered that many times in a row.
+  since = each(9, 10)
+  check_takeover(since, since + 4)
+}
+
+test "in any year, so does taking noodles six times running, whatever is eaten between" {
+  days = noodle_days()
+  first = each(0..days.size - 6)
+  check_takeover(days[first], days[first + 6])
 }
