@@ -1,9 +1,9 @@
 # Notes
 
 ## Open questions
-- "Let noodles keep winning and soon you can arrange nothing else" is true in May, but isn't true
-  for good until late January (rule 5). The days without noodles give the chair ways back. Is that
-  soon enough? A firmer grip would mean tuning the rankings or the menus again.
+- "Let noodles keep winning and soon you can arrange nothing else" is taken at its word. A chair who
+  opens with three lunches of noodles has no choice at the other 11 sittings (rule 5). Should there
+  be a way back, such as a season that thins the Oodles? The brief doesn't ask for one.
 - The vote is "daily", but the year is told in "short exchanges". The game plays 14 sittings spread
   over the year, and nothing changes on the days between them. Is that the right length?
 - The brief doesn't mention saving. A year is one short run, so nothing is saved.
@@ -17,20 +17,20 @@
    let noodles keep winning, I come to where I can arrange nothing else:
    - Each lunch of noodles brings the Oodles nearer to a majority, or adds to it. While they have
      one, every order that has noodles in it ends in noodles.
-   - If I take noodles whenever I can, I get them every time that they're on the menu. They're all
-     that I can arrange in May, and at the last three sittings, from late January on.
-   - In between I have ways back. June, August and October have no noodles, and in September and
-     November all four dishes are within my reach. Whether I have a choice in July, December and
-     January depends on what I took in June.
+   - Whenever I begin, five lunches of noodles in a row leave nothing else within reach. So does
+     taking them six times running when they're offered, whatever I take on the days between.
+   - If I take them from the first day, three lunches are enough. The Oodles have a majority from
+     June to the end of the year.
 6. However I play, Wren recovers, no family dies out, and the letter is written.
 7. No food is shamed, and nor is Wren for eating it.
 
 ## Other rules
-- A dish gives 4 seats to the family whose favorite it is, and 2 to one other. Cake gives 2 to all.
+- Noodles give 6 seats to the Oodles alone, and cake gives 2 to all. Any other dish gives 4 to the
+  family whose favorite it is, and 2 to one other.
 - A family that lunch doesn't feed loses 1 seat, and 1 more for every full 10 that it holds.
 - Seasons act before the vote. The gluts of July and August each add 3 Brambles and 1 Oodle. On
   Grandpa's birthday and Wren's, cake batter adds 1 to each family. The medicine comes in January.
-- Any dish can come to be the only one within reach, though none as soon as noodles can.
+- Any dish can come to be the only one within reach, though none before June.
 - Before each vote, the Clerk says which dishes some order would lead to, but not which order.
 - The Motes do the mending if there are 10 or more after lunch at the 12th sitting. Otherwise the
   largest other family does (in a tie, the first listed), and Wren takes a week in place of a night.

@@ -36,7 +36,8 @@ The program reads and prints whole lines, so a game can be piped in. This one ge
   The changes that are handed to the Clerk are the real ones.
 - A dish is found to be within reach exactly when some order leads to it.
 - Each lunch of noodles brings the Oodles nearer to a majority, or adds to it. While they have one,
-  every order that has noodles in it ends in noodles.
+  every order that has noodles in it ends in noodles. Noodles never add a seat to a family that
+  would vote against them.
 - The mender is chosen once, by the seats after the 12th lunch: the Motes if there are 10 or more,
   and otherwise the largest other family, or the first listed in a tie. That Night is told then and
   only then, and is given that family and the real number of Motes.
@@ -59,7 +60,7 @@ The program reads and prints whole lines, so a game can be piped in. This one ge
   That Night says, and the letter's lunches and mender.
 - That each family's part of the letter goes by its seats.
 - The balance. The first day can go three ways, each dish can come to be the only one within reach,
-  and the Motes need soup from before the earache to do the mending. What rule 5 in NOTES.md says of
-  a chair who always takes noodles is tested for every choice of lunches that such a chair has.
+  and the Motes need soup from before the earache to do the mending. How soon noodles take over (rule 5
+  in NOTES.md) is tested for every way that the house can be seated when the run of noodles begins.
 
 That no food is shamed was checked by reading. A test only looks for a short list of unkind words.

@@ -5,7 +5,7 @@ fn seats_following(seats: [Int; 6], cause: Cause) -> List<Int> {
 }
 
 test seats_following {
-  [9, 13, 13, 5, 8, 3], :lunch(:noodles) => [13, 11, 11, 7, 7, 2]
+  [9, 13, 13, 5, 8, 3], :lunch(:noodles) => [15, 11, 11, 4, 7, 2]
   [9, 13, 13, 5, 8, 3], :lunch(:soup)    => [8, 15, 11, 4, 7, 7]
   [9, 13, 13, 5, 8, 3], :lunch(:cake)    => [11, 15, 15, 7, 10, 5]
   [9, 13, 13, 5, 8, 3], :berry_glut      => [10, 13, 13, 5, 11, 3]

@@ -6,10 +6,10 @@ test "the rankings show all that's needed to foresee a vote" {
   expect page.lines == [
     "",
     "  Family  Seats  Ranking, best first (+ seats gained if that dish wins)",
-    "  Oodles      9  noodles+4 > lentils+2 > pears",
+    "  Oodles      9  noodles+6 > lentils+2 > pears",
     "  Pippins    13  pears+4   > noodles   > lentils",
     "  Rumbles    13  lentils+4 > pears+2   > noodles",
-    "  Dollops     5  noodles+2 > lentils   > pears",
+    "  Dollops     5  noodles   > lentils   > pears",
     "  Brambles    8  noodles   > lentils   > pears",
     "  Motes       3  noodles   > lentils   > pears",
     "",

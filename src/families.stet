@@ -34,14 +34,13 @@ pub fn Family.rank(self, menu: [Dish]) -> List<Dish> { @ranking.filter(dish => m
 
 // The seats that a family gains when a dish wins, or none if that dish doesn't feed it.
 pub table helping(family: Family, dish: Dish) -> Int? {
-  :oodles   | :noodles             => 4
+  :oodles   | :noodles             => 6
   :oodles   | :berries or :lentils => 2
   :pippins  | :pears               => 4
   :pippins  | :soup                => 2
   :rumbles  | :lentils             => 4
   :rumbles  | :pears               => 2
   :dollops  | :yogurt              => 4
-  :dollops  | :noodles             => 2
   :brambles | :berries             => 4
   :brambles | :yogurt              => 2
   :motes    | :soup                => 4
@@ -49,14 +48,16 @@ pub table helping(family: Family, dish: Dish) -> Int? {
   _         | _                    => none
 }
 
-// Cake gives 2 seats to all. Any other dish gives 4 to the family whose favorite it is, 2 to one
-// other, and nothing to the rest.
+// Noodles give 6 seats to the Oodles alone, and cake gives 2 to all. Any other dish gives 4 to the
+// family whose favorite it is, 2 to one other, and nothing to the rest.
 pub proof fn helpings_are_as_promised(family: Family, dish: Dish) {
+  claim helping(:oodles, :noodles) == 6
+  claim if family != :oodles { helping(family, :noodles) is none }
   claim helping(family, :cake) == 2
-  claim (helping(family, dish) == 4) == (family.ranking[0] == dish)
-  claim if helping(family, dish) is some(gain) { gain == 2 or gain == 4 }
-  claim if dish != :cake {
-    Family.all.count(each => helping(each, dish) == 4) == 1
+  claim if dish is not :noodles | :cake {
+    (helping(family, dish) == 4) == (family.ranking[0] == dish)
+      and helping(family, dish) is none | some(2 | 4)
+      and Family.all.count(each => helping(each, dish) == 4) == 1
       and Family.all.count(each => helping(each, dish) == 2) == 1
   }
 }

@@ -19,7 +19,7 @@ pub proof fn noodles_feed_no_opponent(chamber: Chamber, family: Family, rival: D
 // Every lunch of noodles brings the Oodles nearer to a majority, or adds to it.
 pub proof fn noodles_add_to_the_lead(chamber: Chamber) {
   claim oodles_lead(family => seats_due(:lunch(:noodles), family, chamber.seats(family)))
-    >= oodles_lead(family => chamber.seats(family)) + 2
+    >= oodles_lead(family => chamber.seats(family)) + 6
 }
 
 // Once they have one, noodles win whenever they're on the menu, whatever the order.

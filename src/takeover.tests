@@ -27,32 +27,18 @@ fn after_lunches(start: Year, lunches: [Dish]) -> Year {
 // How many dishes are within reach, in each of those years.
 fn choices_left(sitting: Int) -> List<Int> { noodle_years(sitting).map(year => year.reach().size) }
 
-// The years branch in June, where the chair takes soup, pears, lentils or berries.
 test choices_left {
-  1  => [3]
-  2  => [4]
-  3  => [1]
-  4  => [4]
-  5  => [1, 4, 1, 1]
-  6  => [1, 1, 1, 1]
-  7  => [4, 4, 4, 4]
-  8  => [1, 1, 1, 1]
-  9  => [4, 4, 4, 4]
-  10 => [5, 5, 1, 1]
-  11 => [1, 2, 1, 1]
-  12 => [1, 1, 1, 1]
-  13 => [1, 1, 1, 1]
-  14 => [1, 1, 1, 1]
+  1 => [3]
+  2 => [4]
+  3 => [4]
 }
+
+expect choices_left(each(4..=14)) == [1]
 
 test "a chair who always takes noodles can have them whenever they're on the menu" {
   for year in noodle_years(each(1..=14)) {
     expect year.reach().has(:noodles) == year.sitting().menu().has(:noodles)
   }
-}
-
-test "that chair can arrange nothing else in May, or from late January on" {
-  for year in noodle_years(each(3, 12, 13, 14)) { expect year.reach() == [:noodles] }
 }
 
 test "after three wins for noodles, that chair can never arrange anything in their place" {
@@ -61,17 +47,17 @@ test "after three wins for noodles, that chair can never arrange anything in the
   }
 }
 
-test "from late January on, that chair faces a majority of Oodles" {
-  for year in noodle_years(each(12..=14)) {
+test "from June on, that chair faces a majority of Oodles" {
+  for year in noodle_years(each(4..=14)) {
     expect 2 * year.chamber.seats(:oodles) > year.chamber.total()
   }
 }
 
-test "no other dish can take over by May" {
+test "no dish can take over before June" {
   var year = Year.new()
   for _ in 1..=3 {
     reach = year.reach()
-    expect reach.size > 1 or year.lunches == [:noodles, :noodles]
+    expect reach.size > 1
     year = after_lunches(year, [each(reach)])
   }
 }
@@ -80,10 +66,10 @@ fn reach_after(lunches: [Dish]) -> List<Dish> { after_lunches(Year.new(), lunche
 
 // Each dish can come to be the only one within reach.
 test reach_after {
-  [:noodles, :noodles]                     => [:noodles]
+  [:noodles, :noodles, :noodles, :berries] => [:noodles]
   [:pears, :soup, :soup, :soup, :pears, :pears, :pears, :pears] => [:pears]
   [:lentils; 8]                            => [:lentils]
-  [:noodles, :yogurt, :soup, :berries, :berries, :berries] => [:yogurt]
+  [:lentils, :yogurt, :soup, :berries, :berries, :berries, :yogurt, :cake] => [:yogurt]
   [:lentils, :lentils, :noodles, :berries] => [:berries]
   [:noodles, :soup, :soup, :soup, :berries, :berries, :yogurt, :soup, :yogurt, :soup] => [:soup]
   [:noodles, :noodles, :noodles, :berries, :noodles, :berries, :noodles] => [:cake]
@@ -118,11 +104,11 @@ fn chambers_after_noodles(since: Int, sitting: Int) -> List<Chamber> {
   chambers
 }
 
-fn check_takeover(since: Int, sitting: Int) {
+// What's within reach in those chambers, without repeats.
+fn reaches_after_noodles(since: Int, sitting: Int) -> List<List<Dish>> {
   menu = sittings[sitting - 1].menu()
-  for seated in chambers_after_noodles(since, sitting) {
-    expect vote.within_reach(seated, menu) == [:noodles]
-  }
+  reaches = chambers_after_noodles(since, sitting).map(seated => vote.within_reach(seated, menu))
+  Set.of(reaches).keys()
 }
 
 fn noodle_days() -> List<Int> {
@@ -131,16 +117,19 @@ fn noodle_days() -> List<Int> {
     .filter(day => sittings[day - 1].menu().has(:noodles))
 }
 
-test "in any year, four lunches of noodles in a row leave nothing else within reach" {
+// Only from November on are noodles offered more than three times in a row.
+test "in any year, noodles are still within reach after four lunches of them in a row" {
   set_time_limit(120s)
-
-  // Only from November on are noodles offered that many times in a row.
   since = each(9, 10)
-  check_takeover(since, since + 4)
+  expect reaches_after_noodles(since, since + 4).all(reach => reach.has(:noodles))
+}
+
+test "in any year, five lunches of noodles in a row leave nothing else within reach" {
+  expect reaches_after_noodles(9, 14) == [[:noodles]]
 }
 
 test "in any year, so does taking noodles six times running, whatever is eaten between" {
   days = noodle_days()
   first = each(0..days.size - 6)
-  check_takeover(days[first], days[first + 6])
+  expect reaches_after_noodles(days[first], days[first + 6]) == [[:noodles]]
 }

@@ -14,13 +14,13 @@ test "an order has to name each of today's dishes once" {
 test "if noodles keep winning, soon nothing else can be arranged" {
   var year = Year.new()
   expect year.reach() == [:noodles, :pears, :lentils]
-  for _ in 0..2 { _ = year.sit(order_for(year, [:noodles])) }
-  expect year.reach() == [:noodles]
-
-  // June has no noodles, which gives the chair a way back.
-  _ = year.sit(order_for(year, [:pears]))
+  for _ in 0..3 { _ = year.sit(order_for(year, [:noodles])) }
   expect year.lunches == [:noodles, :noodles, :noodles]
-  expect year.reach().size > 1
+
+  // June has no noodles, so the Oodles get their second choice.
+  expect year.reach() == [:berries]
+  _ = year.sit(order_for(year, [:berries]))
+  expect year.reach() == [:noodles]
 }
 
 test "the Motes do the mending if they were kept going on soup" {
