@@ -1,4 +1,4 @@
-import ./chairs { order_numbered, year_of }
+import ./chairs { order_for, order_numbered, year_of }
 
 expect lunches_asked_for([:cake, :soup, :pears, :soup, :pears, :soup])
   == "barley soup 3 times, pears twice and cake once"
@@ -46,4 +46,29 @@ test "each family's part goes by the seats that it ends with" (numbers: [u8; 14]
 test "a family has something different to say in each band" {
   family = each(Family.all)
   expect Set.of(Fortune.all.map(band => "{message(family, band)}")).size == 3
+}
+
+test "Pippins who have lost a seat over the year don't send out for more chairs" {
+  lunches: List<Dish> = [
+    :lentils,
+    :lentils,
+    :lentils,
+    :lentils,
+    :berries,
+    :berries,
+    :yogurt,
+    :cake,
+    :yogurt,
+    :lentils,
+    :pears,
+    :soup,
+    :pears,
+    :lentils,
+  ]
+  var year = Year.new(), page = Page.new()
+  for dish in lunches { _ = year.sit(order_for(year, [dish])) }
+  expect year.chamber.seats(:pippins) == Family.pippins.first_seats - 1
+
+  write(edit page, year)
+  expect not unwrapped(page.lines.join(" ")).contains("more chairs")
 }
