@@ -1,4 +1,5 @@
 // The letter that the families write to Wren at the end of the year.
+import ./chamber { Seats }
 import ./dishes { Dish }
 import ./families { Family }
 import ./page { Page, listed }
@@ -68,6 +69,16 @@ table fortune(seats: Int) -> Fortune {
   1..=4  => :few
   5..=11 => :comfortable
   else   => :crowded
+}
+
+// A family only tells Wren of its crowds if it has grown. It only says that it's down to a few if
+// it has shrunk, apart from the Motes, who just say that they're still here.
+claim every family: Family, seats: Seats {
+  match fortune(seats) {
+    :few => seats < family.first_seats or family == :motes
+    :comfortable => true
+    :crowded => seats > family.first_seats
+  }
 }
 
 table message(family: Family, fortune: Fortune) -> Str {
