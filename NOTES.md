@@ -35,7 +35,7 @@
 - The Motes do the mending if there are 10 or more after lunch at the 12th sitting. Otherwise the
   largest other family does (in a tie, the first listed), and Wren takes a week in place of a night.
 - There is no score. The letter lists the year's lunches and names the mender, and each family's
-  part depends on whether it ends with up to 4 seats, up to 11, or more.
+  part depends on whether it ends with up to 4 seats, up to 13, or more.
 - Case and commas don't matter, and any beginning of a dish's or a family's name will do.
 - Between sittings, only Enter (or `next`), `help`, `rules` and `quit` do anything.
 - The end of the input counts as `quit`. After the last vote, that still brings the letter.

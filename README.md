@@ -42,6 +42,8 @@ The program reads and prints whole lines, so a game can be piped in. This one ge
   and otherwise the largest other family, or the first listed in a tie. That Night is told then and
   only then, and is given that family and the real number of Motes.
 - A game that gets through the last vote doesn't end without writing the letter.
+- The letter's bands only count a family as crowded if it has more seats than it began with, and as
+  few if it has fewer, the Motes apart.
 - The program draws no random numbers, and its answer to a line reads no clock, file or setting.
 
 **Where the proofs stop**

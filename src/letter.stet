@@ -67,7 +67,7 @@ type Fortune = few | comfortable | crowded
 
 table fortune(seats: Int) -> Fortune {
   1..=4  => :few
-  5..=11 => :comfortable
+  5..=13 => :comfortable
   else   => :crowded
 }
 

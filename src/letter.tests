@@ -24,8 +24,8 @@ test fortune {
   1  => :few
   4  => :few
   5  => :comfortable
-  11 => :comfortable
-  12 => :crowded
+  13 => :comfortable
+  14 => :crowded
   70 => :crowded
 }
 
@@ -38,7 +38,7 @@ test "each family's part goes by the seats that it ends with" (numbers: [u8; 14]
   letter = unwrapped(page.lines.join(" "))
   for family in Family.all {
     seats = year.chamber.seats(family)
-    band: Fortune = if seats <= 4 { :few } else if seats <= 11 { :comfortable } else { :crowded }
+    band: Fortune = if seats <= 4 { :few } else if seats <= 13 { :comfortable } else { :crowded }
     expect letter.contains("{family.title}: {unwrapped(message(family, band))}")
   }
 }
