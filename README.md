@@ -41,7 +41,8 @@ The program reads and prints whole lines, so a game can be piped in. This one ge
 - The mender is chosen once, by the seats after the 12th lunch: the Motes if there are 10 or more,
   and otherwise the largest other family, or the first listed in a tie. That Night is told then and
   only then, and is given that family and the real number of Motes.
-- A game that gets through the last vote doesn't end without writing the letter.
+- Going on from a recess opens the next sitting. Only quitting, or going on after the last vote, ends
+  the game, and either always does. After the last vote, both write the letter.
 - The letter's bands only count a family as crowded if it has more seats than it began with, and as
   few if it has fewer, the Motes apart.
 - The program draws no random numbers, and its answer to a line reads no clock, file or setting.
@@ -49,6 +50,8 @@ The program reads and prints whole lines, so a game can be piped in. This one ge
 **Where the proofs stop**
 - They start from the command that a line was read as, and end at the numbers and names that are
   handed over to be printed.
+- They don't cover the loop that reads and prints. If the input can't be read or the output can't be
+  written, the program stops with an error, and there's no letter.
 - They take the rankings, the first seats, the menus and the dates of the seasons as written, and
   likewise which second family each dish feeds.
 - They are about calls that return. That the program never crashes is only tested. Indexes, sums and

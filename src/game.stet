@@ -45,6 +45,35 @@ pub fn Game.answer(edit self, line: Str) -> Page uses nothing {
     identical(@year, old @year)
   }
 
+  // Quitting always ends the game. Nothing else does, apart from going on to the letter.
+  claim @has_ended()
+    == (commands.parse(line) returns :quit
+      or (commands.parse(line) returns :go_on and (old @year).is_over()))
+
+  // Until then, going on always leaves the house sitting, so no year gets stuck in a recess.
+  claim if commands.parse(line) returns :go_on and not @year.is_over() { @stage is :in_session }
+
+  // The Clerk is given a vote's real outcome, and its season's changes are kept for the next
+  // sitting.
+  claim clerk.read_outcome.calls.size == @year.lunches.size - (old @year).lunches.size
+  claim before clerk.read_outcome(_, _, outcome) { last Year.sit returned real and outcome == real }
+  claim every clerk.read_outcome(_, year, outcome) returned _ {
+    year == old @year and @stage == :recess(outcome.event_changes)
+  }
+
+  // A recess keeps those changes until the game ends, or the Clerk opens the sitting with them.
+  claim if old @stage is :recess(changes) and @stage != old @stage and not @has_ended() {
+    clerk.open_sitting(year: @year, event_changes: changes) called
+  }
+
+  // A rehearsal is of the order that was typed, with the seats as they are.
+  claim every clerk.read_rehearsal(_, seated, rehearsed) returned _ {
+    commands.parse(line) returns :rehearse(order)
+      and order.size > 0
+      and seated == @year.chamber
+      and rehearsed == vote.hold(seated, order)
+  }
+
   // Nobody who gets through the last vote leaves without the letter.
   claim if @has_ended() and @year.is_over() { letter.write called }
 
