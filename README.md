@@ -63,9 +63,11 @@ The program reads and prints whole lines, so a game can be piped in. This one ge
   printed Standing Orders. At every sitting they foresee each round, the count, the rehearsal, what
   the Clerk says is within reach, and each change of seats with its reason. They also check what
   That Night says, and the letter's lunches and mender.
+- That each sitting has its own scene and speeches, and the story of the dish that won.
 - That each family's part of the letter goes by its seats.
 - The balance. The first day can go three ways, each dish can come to be the only one within reach,
   and the Motes need soup from before the earache to do the mending. How soon noodles take over (rule 5
   in NOTES.md) is tested for every way that the house can be seated when the run of noodles begins.
 
-That no food is shamed was checked by reading. A test only looks for a short list of unkind words.
+That no food is shamed, and that the speeches agree with the rankings, was checked by reading. A test
+only looks for a short list of unkind words.

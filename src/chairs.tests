@@ -1,4 +1,4 @@
-// Ways of playing, for the other tests to share.
+// Ways of playing and reading, for the other tests to share.
 import ./dishes { Dish }
 import ./vote
 import ./year { Year }
@@ -25,3 +25,6 @@ pub fn year_of(wishes: [Dish]) -> Year {
   while not year.is_over() { _ = year.sit(order_for(year, wishes)) }
   year
 }
+
+// Returns just the words, however they were laid out.
+pub fn unwrapped(text: Str) -> Text { text.replace(" / ", " ").words().list().join(" ") }

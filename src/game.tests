@@ -1,4 +1,5 @@
-import ./chairs { year_of }
+import ./calendar { sittings }
+import ./chairs { order_numbered, unwrapped, year_of }
 
 fn first_sitting() -> Game {
   var game = Game.new()
@@ -70,4 +71,33 @@ test "leaving after the last vote still brings the letter" {
   var game = Game { year: year_of([]), stage: :recess([]) }
   expect game.answer("quit").lines.has("Dear Wren,")
   expect game.has_ended()
+}
+
+test "why by itself gives every family's reasons" {
+  var game = first_sitting()
+  printed = game.answer("why").lines
+  family = each(Family.all)
+  var own = Page.new()
+  reasons.give_reasons(edit own, family, [:noodles, :pears, :lentils])
+  expect printed.join("\n").contains(own.lines.join("\n"))
+}
+
+test "each sitting has its own scene and speeches, and the story of the dish that won" (
+  numbers: [u8; 14],
+) {
+  var game = Game.new()
+  for index, sitting in sittings {
+    opening = unwrapped(game.answer("").lines.join(" "))
+    expect opening.contains("{sitting.heading} ({index + 1} of 14)")
+    expect opening.contains(unwrapped(sitting.scene))
+    for (family, speech) in sitting.speeches {
+      expect opening.contains("{family.title}: {unwrapped(speech)}")
+    }
+
+    order = clerk.names(order_numbered(game.year, numbers[index]))
+    outcome = unwrapped(game.answer(order).lines.join(" "))
+    for (dish, story) in sitting.lunches {
+      expect outcome.contains(unwrapped(story)) == (dish == game.year.lunches[index])
+    }
+  }
 }

@@ -1,4 +1,4 @@
-import ./chairs { order_for, order_numbered, year_of }
+import ./chairs { order_for, order_numbered, unwrapped, year_of }
 
 expect lunches_asked_for([:cake, :soup, :pears, :soup, :pears, :soup])
   == "barley soup 3 times, pears twice and cake once"
@@ -28,8 +28,6 @@ test fortune {
   14 => :crowded
   70 => :crowded
 }
-
-fn unwrapped(text: Str) -> Text { text.replace(" / ", " ").words().list().join(" ") }
 
 test "each family's part goes by the seats that it ends with" (numbers: [u8; 14]) {
   var year = Year.new(), page = Page.new()

@@ -16,9 +16,9 @@ test "each line is answered before the next is read" with scenarios {
   })
 }
 
-test "the end of the input adjourns the house" with scenarios {
+test "the end of the input adjourns the house, in a recess or a sitting" with scenarios {
   with_tool(() => {
-    run = run_command("", input: "\np l n")
+    run = run_command("", input: each("\np l n", "\np l n\n\n"))
     expect run.exit_code == 0 and run.stderr == ""
     expect run.stdout.contains("hankering for noodles")
     expect run.stdout.ends_with("is perfectly all right.\n")
