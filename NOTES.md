@@ -7,6 +7,7 @@
 - The vote is "daily", but the year is told in "short exchanges". The game plays 14 sittings spread
   over the year, and nothing changes on the days between them. Is that the right length?
 - The brief doesn't mention saving. A year is one short run, so nothing is saved.
+- Near misses such as `why?`, `bar soup` and `pln` are refused, at no cost. Should they be accepted?
 
 ## Rules that must always hold
 1. Every vote goes exactly as the rankings and seats on my screen say it will. Nothing is random.
@@ -21,7 +22,7 @@
      taking them six times running when they're offered, whatever I take on the days between.
    - If I take them from the first day, three lunches are enough. The Oodles have a majority from
      June to the end of the year.
-6. However I play, Wren recovers, no family dies out, and the letter is written.
+6. However I play out the year, Wren recovers, no family dies out, and the letter is written.
 7. No food is shamed, and nor is Wren for eating it.
 
 ## Other rules
@@ -36,6 +37,8 @@
   largest other family does (in a tie, the first listed), and Wren takes a week in place of a night.
 - There is no score. The letter lists the year's lunches and names the mender, and each family's
   part depends on whether it ends with up to 4 seats, up to 13, or more.
-- Case and commas don't matter, and any beginning of a dish's or a family's name will do.
+- Case and commas don't matter, and any beginning of a dish's or a family's name will do. But `b`
+  is always berries, and "soup" only joins on to "barley" if that's spelled out.
+- The words "and", "then", "the" and "vs" are ignored, and so are `.`, `;` and `>`.
 - Between sittings, only Enter (or `next`), `help`, `rules` and `quit` do anything.
 - The end of the input counts as `quit`. After the last vote, that still brings the letter.
