@@ -41,8 +41,8 @@ The program reads and prints whole lines, so a game can be piped in. This one ge
 - The mender is chosen once, by the seats after the 12th lunch: the Motes if there are 10 or more,
   and otherwise the largest other family, or the first listed in a tie. That Night is told then and
   only then, and is given that family and the real number of Motes.
-- Going on from a recess opens the next sitting. Only quitting, or going on after the last vote, ends
-  the game, and either always does. After the last vote, both write the letter.
+- Going on from a recess opens the next sitting. Only quitting, or going on after the last vote,
+  ends the game, and either always does. After the last vote, both write the letter.
 - The letter's bands only count a family as crowded if it has more seats than it began with, and as
   few if it has fewer, the Motes apart.
 - The program draws no random numbers, and its answer to a line reads no clock, file or setting.
@@ -66,8 +66,8 @@ The program reads and prints whole lines, so a game can be piped in. This one ge
 - That each sitting has its own scene and speeches, and the story of the dish that won.
 - That each family's part of the letter goes by its seats.
 - The balance. The first day can go three ways, each dish can come to be the only one within reach,
-  and the Motes need soup from before the earache to do the mending. How soon noodles take over (rule 5
-  in NOTES.md) is tested for every way that the house can be seated when the run of noodles begins.
+  and the Motes need soup from before the earache to do the mending. How soon noodles take over
+  (rule 5 in NOTES.md) is tested for every way that the house can be seated when their run begins.
 
-That no food is shamed, and that the speeches agree with the rankings, was checked by reading. A test
-only looks for a short list of unkind words.
+That no food is shamed, and that the speeches agree with the rankings, was checked by reading.
+A test only looks for a short list of unkind words.

@@ -53,6 +53,9 @@ pub fn Game.answer(edit self, line: Str) -> Page uses nothing {
   // Until then, going on always leaves the house sitting, so no year gets stuck in a recess.
   claim if commands.parse(line) returns :go_on and not @year.is_over() { @stage is :in_session }
 
+  // A sitting lasts until its vote, unless the chair quits.
+  claim if old @stage is :in_session and @stage is :recess(_) { @year.lunches != old @year.lunches }
+
   // The Clerk is given a vote's real outcome, and its season's changes are kept for the next
   // sitting.
   claim clerk.read_outcome.calls.size == @year.lunches.size - (old @year).lunches.size
