@@ -1,13 +1,7 @@
 # Notes
 
 ## Open questions
-- "Let noodles keep winning and soon you can arrange nothing else" is taken at its word. A chair who
-  opens with three lunches of noodles has no choice at the other 11 sittings (rule 5). Should there
-  be a way back, such as a season that thins the Oodles? The brief doesn't ask for one.
-- The vote is "daily", but the year is told in "short exchanges". The game plays 14 sittings spread
-  over the year, and nothing changes on the days between them. Is that the right length?
-- The brief doesn't mention saving. A year is one short run, so nothing is saved.
-- Near misses such as `why?`, `bar soup` and `pln` are refused, at no cost. Should they be accepted?
+None.
 
 ## Rules that must always hold
 1. Every vote goes exactly as the rankings and seats on my screen say it will. Nothing is random.
@@ -23,7 +17,13 @@
    - If I take them from the first day, three lunches are enough. The Oodles have a majority from
      June to the end of the year.
 6. However I play out the year, Wren recovers, no family dies out, and the letter is written.
-7. No food is shamed, and nor is Wren for eating it.
+7. No food is shamed, and nor is Wren for eating it. Nobody reproaches me over a petition.
+8. A petition is granted exactly when its terms are met. The Clerk calls it out of reach exactly
+   when no orders could still grant it.
+9. Petitions change no seat, ranking or vote, nor the mending.
+10. If I get the lunches that I planned, everything that the plan showed comes true. Looking ahead
+    changes nothing.
+11. One year can grant all six petitions and have the Motes do the mending.
 
 ## Other rules
 - Noodles give 6 seats to the Oodles alone, and cake gives 2 to all. Any other dish gives 4 to the
@@ -35,10 +35,39 @@
 - Before each vote, the Clerk says which dishes some order would lead to, but not which order.
 - The Motes do the mending if there are 10 or more after lunch at the 12th sitting. Otherwise the
   largest other family does (in a tie, the first listed), and Wren takes a week in place of a night.
+- Each family presents one petition as a sitting opens. Both of its sittings count.
+
+  | Family | Presented at | Due at | Asks for |
+  |-|-|-|-|
+  | Rumbles | 1 | 3 | 18 seats or more |
+  | Brambles | 4 | 6 | berries at least twice in that span |
+  | Oodles | 5 | 9 | noodles at least twice in that span |
+  | Dollops | 7 | 10 | 7 seats or more |
+  | Pippins | 10 | 13 | more seats than any other family |
+  | Motes | 11 | 14 | at least 4 seats for every family |
+
+- A petition is settled once, after its due lunch and before the next season, by the seats and
+  lunches then. The game says "granted" or "missed" with the deciding numbers, and the family
+  answers. It's never settled early, even if it's already certain or out of reach.
+- A petition is "to come" until its sitting has opened. From then until it's settled, it's "open"
+  or "out of reach", and each sitting opens with a line on its terms, progress and standing.
+- `petitions` lists all six, with the deciding numbers of those that are settled.
+- `calendar` gives each past sitting's lunch, and the menu and any season of the rest. It marks the
+  next vote, and the day when the mender is chosen.
+- `plan` supposes one lunch for each sitting, from the next vote on. It shows the seats after each
+  lunch and each season that hasn't been announced, any petition settled, the mender, and what
+  would be within reach next. It gives away no order and no story.
+- A plan stops at the first dish that's off the menu or out of reach, says which, and names what's
+  within reach there. One with no dishes, an unknown word, or more dishes than votes remain is
+  refused whole.
 - There is no score. The letter lists the year's lunches and names the mender, and each family's
-  part depends on whether it ends with up to 4 seats, up to 13, or more.
+  part depends on whether it ends with up to 4 seats, up to 13, or more. Each adds a sentence on its
+  petition, which holds however its seats ended. Granting all six earns a further postscript.
+- A takeover needs no way back. Nothing changes on the days between sittings, and nothing is saved.
 - Case and commas don't matter, and any beginning of a dish's or a family's name will do. But `b`
   is always berries, and "soup" only joins on to "barley" if that's spelled out.
 - The words "and", "then", "the" and "vs" are ignored, and so are `.`, `;` and `>`.
-- Between sittings, only Enter (or `next`), `help`, `rules` and `quit` do anything.
+- Near misses such as `why?`, `bar soup` and `pln` are refused, at no cost.
+- Between sittings, only Enter (or `next`), `petitions`, `calendar`, `plan`, `help`, `rules` and
+  `quit` do anything.
 - The end of the input counts as `quit`. After the last vote, that still brings the letter.
