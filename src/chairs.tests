@@ -28,3 +28,23 @@ pub fn year_of(wishes: [Dish]) -> Year {
 
 // Returns just the words, however they were laid out.
 pub fn unwrapped(text: Str) -> Text { text.replace(" / ", " ").words().list().join(" ") }
+
+// Plays these lunches from the first sitting on. Each has to be within reach.
+pub fn year_after(lunches: [Dish]) -> Year {
+  var year = Year.new()
+  for dish in lunches { expect year.sit(order_for(year, [dish])).vote.winner == dish }
+  year
+}
+
+// Reads dishes from their first letters, as in "p l s".
+pub fn dishes(letters: Str) -> List<Dish> {
+  letters.words().map(letter => {
+    Dish.all.first_where(dish => dish.name.starts_with(letter)) else panic("no such dish")
+  })
+}
+
+// A year that grants every petition.
+pub const all_six: List<Dish> = dishes("p l p s b b n c n y s s p c")
+
+// Thirteen lunches that leave the Pippins level with the Rumbles.
+pub const pippins_tie: List<Dish> = dishes("n s l s l p p c n y s s l")

@@ -3,6 +3,7 @@ import ./calendar { Sitting, sittings }
 import ./chamber { Cause, Chamber, Change, seats_due }
 import ./dishes { Dish }
 import ./families { Family }
+import ./petitions { Petition, Tally }
 import ./vote { Vote, is_whole_order }
 
 // The Motes' speeches spell this number out.
@@ -11,9 +12,11 @@ pub const motes_to_mend = 10
 pub type Year {
   pub readonly chamber: Chamber,
   pub readonly lunches: List<Dish> = [],
-  pub readonly mender: Family? = none,  // Who helped Wren to feel better, once she does.
+  pub readonly after_lunch: List<Chamber> = [],  // The seats as each lunch left them.
+  pub readonly mender: Family? = none,           // Who helped Wren to feel better, once she does.
 }
   claim @lunches.size <= sittings.size
+  claim @after_lunch.size == @lunches.size
 
   // No year ends without Wren's recovery.
   claim every i in 0..@lunches.size {
@@ -41,6 +44,16 @@ pub fn Year.sitting(self) -> Sitting {
   require not @is_over()
 
   sittings[@lunches.size]
+}
+
+// Returns the numbers that settled a petition, or none if its due lunch is still to come.
+pub fn Year.verdict(self, petition: Petition) -> Tally? {
+  if @lunches.size < petition.due { return none }
+  petition.tally(@after_lunch[petition.due - 1], @lunches[..petition.due])
+}
+
+pub fn Year.has_granted(self, petition: Petition) -> Bool {
+  @verdict(petition) is some(tally) and tally.is_enough()
 }
 
 fn check_order(menu: [Dish], order: [Dish]) {
@@ -151,6 +164,7 @@ pub fn Year.sit(edit self, order: [Dish]) -> Outcome {
   lunch_changes = @chamber.apply(:lunch(held.winner))
   if ends_earache { @mender = choose_mender(@chamber) }
   @lunches.push(held.winner)
+  @after_lunch.push(@chamber)
 
   var event_changes = List<Change>()
   if sittings.get(@lunches.size) is some(next) and next.event is some(event) {

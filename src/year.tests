@@ -1,4 +1,4 @@
-import ./chairs { order_for, order_numbered, year_of }
+import ./chairs { all_six, order_for, order_numbered, pippins_tie, year_after, year_of }
 
 fn Year.reach(self) -> List<Dish> { vote.within_reach(@chamber, @sitting().menu()) }
 
@@ -64,3 +64,43 @@ test "any orders bring the year to its end, with Wren well" (numbers: [u8; 14]) 
 
 // `sit` applies the next sitting's event, so the first sitting can't have one.
 expect sittings[0].event is none
+
+fn rumbles_verdict(lunches: [Dish]) -> Tally? { year_after(lunches).verdict(:rumbles) }
+
+// In the second, the Rumbles had 19 seats in April.
+test rumbles_verdict {
+  [:lentils, :lentils, :soup] => Tally { count: 18, needed: 18 }
+  [:pears, :lentils, :soup]   => Tally { count: 17, needed: 18 }
+  [:pears, :lentils]          => none
+  [:pears, :soup]             => none
+}
+
+fn Year.seating(self) -> List<Int> { Family.all.map(family => @chamber.seats(family)) }
+
+fn Year.granted(self) -> List<Petition> { Petition.all.filter(each => @has_granted(each)) }
+
+test "one year can grant all six petitions, and have the Motes do the mending" {
+  year = year_after(all_six)
+  expect year.granted() == Petition.all
+  expect year.mender == :motes and year.after_lunch[11].seats(:motes) == 10
+  expect year.seating() == [11, 18, 9, 4, 9, 11]
+}
+
+test "a petition is settled before the next season" {
+  year = year_after(all_six[..10])
+  expect year.chamber.seats(:dollops) == 4
+  expect year.verdict(:dollops) == Tally { count: 7, needed: 7 }
+}
+
+test "a year of noodles grants the Brambles' petition and the Oodles'" {
+  year = year_of([:noodles])
+  expect year.lunches.filter(dish => dish != :noodles) == [:berries, :berries, :cake]
+  expect year.granted() == [:brambles, :oodles]
+}
+
+test "a tie isn't enough for the Pippins, and noodles before their span don't help the Oodles" {
+  year = year_after(pippins_tie)
+  expect year.after_lunch[12] == Chamber.seated_by(family => [9, 11, 11, 1, 2, 10][Int(family)])
+  expect year.verdict(:pippins) == Tally { count: 11, needed: 12 }
+  expect year.verdict(:oodles) == Tally { count: 1, needed: 2 }
+}
