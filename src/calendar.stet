@@ -15,6 +15,8 @@ pub data Sitting {
   ends_earache: Bool = false,
 }
 
+pub fn Sitting.month(self) -> Text { @heading.cut(':').0 }
+
 pub fn Sitting.menu(self) -> List<Dish> { @lunches.map(((dish, _)) => dish) }
 
 pub fn Sitting.lunch_story(self, winner: Dish) -> Text {

@@ -3,7 +3,9 @@ import ./calendar { sittings }
 import ./chamber { Cause, Chamber, Change }
 import ./dishes { Dish }
 import ./families { Family, helping }
-import ./page { Page, listed }
+import ./page { Page, listed, times }
+import ./petitions { Petition, Tally }
+import ./pleas
 import ./vote { Round, Vote }
 import ./year { Outcome, Year }
 
@@ -14,9 +16,64 @@ pub fn open_sitting(edit page: Page, year: Year, event_changes: [Change]) {
   if sitting.event is some(event) { read_changes(edit page, event, event_changes) }
 
   page.gap()
-  for (family, speech) in sitting.speeches { page.labeled("  {family.title}:".pad_end(12), speech) }
+  for (family, speech) in sitting.speeches { read_speech(edit page, family, speech) }
+
+  for petition in Petition.all {
+    if petition.presented == year.lunches.size + 1 { present(edit page, petition) }
+  }
 
   read_rankings(edit page, year)
+}
+
+fn read_speech(edit page: Page, family: Family, speech: Str) {
+  page.labeled("  {family.title}:".pad_end(12), speech)
+}
+
+fn present(edit page: Page, petition: Petition) {
+  due = dated(petition.due)
+  counted = match petition.terms {
+    :lunches(_, _) => "from today to {due}, both included"
+    :seats(_) | :most_seats | :seats_for_all(_) => "counted after lunch at {due}"
+  }
+
+  page.paragraph(
+    "The {petition.family.title} present a petition. It asks for {terms(petition)}, {counted}."
+  )
+  page.gap()
+  read_speech(edit page, petition.family, pleas.plea(petition))
+}
+
+// Sittings are numbered from 1.
+fn dated(sitting: Int) -> Text { "sitting {sitting} ({sittings[sitting - 1].month()})" }
+
+fn terms(petition: Petition) -> Text {
+  match petition.terms {
+    :seats(needed) => "{needed} seats or more"
+    :lunches(dish, needed) => "{dish.title} at least {times(needed)}"
+    :most_seats => "more seats than any other family"
+    :seats_for_all(needed) => "at least {needed} seats for every family"
+  }
+}
+
+pub fn read_verdict(edit page: Page, petition: Petition, tally: Tally) {
+  page.paragraph("""
+    The {petition.family.title}' petition, for {terms(petition)}, is {settlement(petition, tally)}.
+    """)
+  page.gap()
+  read_speech(edit page, petition.family, pleas.answer(petition, tally.is_enough()))
+}
+
+// Says how a petition went, and the numbers that decided it.
+fn settlement(petition: Petition, tally: Tally) -> Text {
+  seats = tally.count.with_noun("seat", "seats")
+  numbers = match petition.terms {
+    :seats(_) => seats
+    :lunches(dish, _) => "{tally.count.with_noun("lunch", "lunches")} of {dish.title} in its span"
+    :most_seats => "{seats} to the largest other family's {tally.needed - 1}"
+    :seats_for_all(_) => "{seats} for the smallest family"
+  }
+
+  "{if tally.is_enough() { "granted" } else { "missed" }}, with {numbers}"
 }
 
 pub fn read_rankings(edit page: Page, year: Year) {

@@ -133,6 +133,10 @@ fn Game.hold_vote(edit self, edit page: Page, order: [Dish]) {
   before = @year
   outcome = @year.sit(order)
   clerk.read_outcome(edit page, before, outcome)
+  if @year.just_settled() is some((petition, tally)) {
+    clerk.read_verdict(edit page, petition, tally)
+  }
+
   if before.mender is none and @year.mender is some(mender) {
     recovery.tell(edit page, mender, outcome.lunch_changes[Int(Family.motes)].after)
   }

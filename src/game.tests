@@ -1,5 +1,7 @@
 import ./calendar { sittings }
-import ./chairs { order_numbered, unwrapped, year_of }
+import ./chairs { all_six, dishes, order_for, order_numbered, pippins_tie, unwrapped, year_of }
+import ./petitions { Petition }
+import ./pleas
 
 fn first_sitting() -> Game {
   var game = Game.new()
@@ -98,6 +100,73 @@ test "each sitting has its own scene and speeches, and the story of the dish tha
     outcome = unwrapped(game.answer(order).lines.join(" "))
     for (dish, story) in sitting.lunches {
       expect outcome.contains(unwrapped(story)) == (dish == game.year.lunches[index])
+    }
+  }
+}
+
+fn Game.reply(edit self, line: Str) -> Text { unwrapped(@answer(line).lines.join(" ")) }
+
+// Opens the next sitting and gets this lunch. Returns what was printed after the vote.
+fn Game.get(edit self, dish: Dish) -> Text {
+  _ = @answer("")
+  outcome = @reply(clerk.names(order_for(@year, [dish])))
+  expect @year.lunches.last() == dish
+  outcome
+}
+
+// Returns the game in the recess that follows these lunches.
+fn game_after(lunches: [Dish]) -> Game {
+  var game = Game.new()
+  for dish in lunches { _ = game.get(dish) }
+  game
+}
+
+test "a petition is presented with its plain terms" {
+  (held, terms) = each(
+    (0, "18 seats or more, counted after lunch at sitting 3 (May)."),
+    (3, "berries at least twice, from today to sitting 6 (August), both included."),
+    (4, "noodles at least twice, from today to sitting 9 (November), both included."),
+    (6, "7 seats or more, counted after lunch at sitting 10 (December)."),
+    (9, "more seats than any other family, counted after lunch at sitting 13 (February)."),
+    (10, "at least 4 seats for every family, counted after lunch at sitting 14 (March Again)."),
+  )
+  var game = game_after(all_six[..held])
+  expect game.reply("").contains("present a petition. It asks for {terms}")
+}
+
+// What's said of a petition after the last of these lunches, as far as the family's answer.
+fn verdict_after(lunches: [Dish]) -> Text? {
+  var game = game_after(lunches[..lunches.size - 1])
+  verdict = try game.get(lunches[lunches.size - 1]).cut_text("' petition, for ").1
+  verdict.cut('.').0
+}
+
+test verdict_after {
+  dishes("l l s")  => "18 seats or more, is granted, with 18 seats"
+  dishes("p l s")  => "18 seats or more, is missed, with 17 seats"
+  dishes("p s")    => none
+  all_six[..6]     => "berries at least twice, is granted, with 2 lunches of berries in its span"
+  pippins_tie[..9] => "noodles at least twice, is missed, with 1 lunch of noodles in its span"
+  all_six[..10]    => "7 seats or more, is granted, with 7 seats"
+  pippins_tie      =>
+    "more seats than any other family, is missed, with 11 seats to the largest other family's 11"
+  all_six          => "at least 4 seats for every family, is granted, with 4 seats for the smallest family"
+}
+
+test "each family pleads once and answers once, in its own voice and on its own days" {
+  var game = Game.new()
+  lunches = each(all_six, year_of([:noodles]).lunches, pippins_tie + [:soup])
+  for index, dish in lunches {
+    opening = game.reply("")
+    outcome = game.get(dish)
+    for petition in Petition.all {
+      plea = "{petition.family.title}: {unwrapped(pleas.plea(petition))}"
+      expect opening.contains(plea) == (index + 1 == petition.presented)
+      for is_granted in [true, false] {
+        answer = "{petition.family.title}: {unwrapped(pleas.answer(petition, is_granted))}"
+        expect outcome.contains(answer)
+          == (index + 1 == petition.due and is_granted == game.year.has_granted(petition))
+      }
     }
   }
 }

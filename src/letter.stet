@@ -2,7 +2,7 @@
 import ./chamber { Seats }
 import ./dishes { Dish }
 import ./families { Family }
-import ./page { Page, listed }
+import ./page { Page, listed, times }
 import ./year { Year }
 
 pub fn write(edit page: Page, year: Year) {
@@ -42,14 +42,6 @@ fn lunches_asked_for(lunches: [Dish]) -> Text {
     .map(dish => (dish, lunches.count(lunch => lunch == dish)))
     .sorted_by(((_, count)) => -count)
   listed(wins.map(((dish, count)) => "{dish.title} {times(count)}"))
-}
-
-fn times(count: Int) -> Text {
-  match count {
-    1 => "once"
-    2 => "twice"
-    else => "{count} times"
-  }
 }
 
 fn thanks(mender: Family) -> Text {

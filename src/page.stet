@@ -38,3 +38,11 @@ pub fn listed(items: [Text], conjunction: Str = "and") -> Text {
   last = items.size - 1
   "{items[..last].join(", ")} {conjunction} {items[last]}"
 }
+
+pub fn times(count: Int) -> Text {
+  match count {
+    1 => "once"
+    2 => "twice"
+    else => "{count} times"
+  }
+}

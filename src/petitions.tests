@@ -26,3 +26,6 @@ test berries_counted {
 }
 
 expect Petition.all.map(petition => petition.family).sorted_by(family => Int(family)) == Family.all
+
+// `Year.just_settled` only finds one petition for each sitting.
+expect Set.of(Petition.all.map(petition => petition.due)).size == Petition.all.size

@@ -56,6 +56,12 @@ pub fn Year.has_granted(self, petition: Petition) -> Bool {
   @verdict(petition) is some(tally) and tally.is_enough()
 }
 
+// Returns the petition that the latest lunch settled, if any.
+pub fn Year.just_settled(self) -> (Petition, Tally)? {
+  petition = try Petition.all.first_where(each => each.due == @lunches.size)
+  (petition, try @verdict(petition))
+}
+
 fn check_order(menu: [Dish], order: [Dish]) {
   claim succeeds == is_whole_order(menu, order)
 
