@@ -37,14 +37,14 @@ pub fn year_after(lunches: [Dish]) -> Year {
 }
 
 // Reads dishes from their first letters, as in "p l s".
-pub fn dishes(letters: Str) -> List<Dish> {
+pub fn spelled(letters: Str) -> List<Dish> {
   letters.words().map(letter => {
     Dish.all.first_where(dish => dish.name.starts_with(letter)) else panic("no such dish")
   })
 }
 
 // A year that grants every petition.
-pub const all_six: List<Dish> = dishes("p l p s b b n c n y s s p c")
+pub const all_six: List<Dish> = spelled("p l p s b b n c n y s s p c")
 
 // Thirteen lunches that leave the Pippins level with the Rumbles.
-pub const pippins_tie: List<Dish> = dishes("n s l s l p p c n y s s l")
+pub const pippins_tie: List<Dish> = spelled("n s l s l p p c n y s s l")

@@ -6,6 +6,7 @@ import ./families { Family, helping }
 import ./page { Page, listed, times }
 import ./petitions { Petition, Tally }
 import ./pleas
+import ./prospects
 import ./vote { Round, Vote }
 import ./year { Outcome, Year }
 
@@ -23,6 +24,7 @@ pub fn open_sitting(edit page: Page, year: Year, event_changes: [Change]) {
   }
 
   read_rankings(edit page, year)
+  read_pending(edit page, year)
 }
 
 fn read_speech(edit page: Page, family: Family, speech: Str) {
@@ -52,6 +54,30 @@ fn terms(petition: Petition) -> Text {
     :lunches(dish, needed) => "{dish.title} at least {times(needed)}"
     :most_seats => "more seats than any other family"
     :seats_for_all(needed) => "at least {needed} seats for every family"
+  }
+}
+
+// Gives a line to each petition that has been presented, and isn't settled yet.
+fn read_pending(edit page: Page, year: Year) {
+  today = year.lunches.size + 1
+  page.gap()
+  page.line("  Petition  Asks for                           Span   So far      Standing")
+  for petition in Petition.all {
+    if not petition.presented <= today <= petition.due { continue }
+    span = "{petition.presented}-{petition.due}"
+    asked = "{petition.family.title.pad_end(10)}{terms(petition).pad_end(35)}{span.pad_end(7)}"
+    so_far = progress(petition, petition.tally(year.chamber, year.lunches))
+    standing = prospects.standing(year, today, petition)
+    page.line("  {asked}{so_far.pad_end(12)}{standing.title}")
+  }
+}
+
+fn progress(petition: Petition, tally: Tally) -> Text {
+  match petition.terms {
+    :seats(_) => tally.count.with_noun("seat", "seats")
+    :lunches(_, _) => "{tally.count} of {tally.needed}"
+    :most_seats => "{tally.count} vs {tally.needed - 1}"
+    :seats_for_all(_) => "fewest {tally.count}"
   }
 }
 
@@ -85,7 +111,7 @@ pub fn read_rankings(edit page: Page, year: Year) {
     page.line("  {family.title.pad_end(10)}{column(year.chamber.seats(family))}  {ranking}")
   }
 
-  page.paragraph(match vote.within_reach(year.chamber, menu) {
+  page.paragraph(match year.reach() {
     [only] => "The Clerk sighs. With these seats, every order ends in {only.name}."
     several => "The Clerk murmurs that they could be led to {names(several, "or")}."
   })

@@ -1,4 +1,4 @@
-import ./chairs { order_for }
+import ./chairs { all_six, order_for, year_after, year_of }
 
 test "the rankings show all that's needed to foresee a vote" {
   var page = Page.new()
@@ -71,4 +71,27 @@ test "the count lists each pair once, ties included" {
   }
 
   expect ties > 0
+}
+
+fn pending_after(lunches: [Dish]) -> List<Text> {
+  var page = Page.new()
+  read_pending(edit page, year_after(lunches))
+  page.lines[1..]
+}
+
+test "each pending petition has a line, with its terms, its progress and its standing" {
+  expect pending_after(year_of([:noodles]).lunches[..7]) == [
+    "  Petition  Asks for                           Span   So far      Standing",
+    "  Oodles    noodles at least twice             5-9    2 of 2      open",
+    "  Dollops   7 seats or more                    7-10   2 seats     out of reach",
+  ]
+  expect pending_after(all_six[..10])[1..] == [
+    "  Pippins   more seats than any other family   10-13  7 vs 13     open",
+    "  Motes     at least 4 seats for every family  11-14  fewest 2    open",
+  ]
+}
+
+test "some petition is pending at every sitting, so the Clerk's table is never empty" {
+  sitting = each(1..=sittings.size)
+  expect Petition.all.any(petition => petition.presented <= sitting <= petition.due)
 }

@@ -1,5 +1,5 @@
 import ./calendar { sittings }
-import ./chairs { all_six, dishes, order_for, order_numbered, pippins_tie, unwrapped, year_of }
+import ./chairs { all_six, order_for, order_numbered, pippins_tie, spelled, unwrapped, year_of }
 import ./petitions { Petition }
 import ./pleas
 
@@ -142,9 +142,9 @@ fn verdict_after(lunches: [Dish]) -> Text? {
 }
 
 test verdict_after {
-  dishes("l l s")  => "18 seats or more, is granted, with 18 seats"
-  dishes("p l s")  => "18 seats or more, is missed, with 17 seats"
-  dishes("p s")    => none
+  spelled("l l s") => "18 seats or more, is granted, with 18 seats"
+  spelled("p l s") => "18 seats or more, is missed, with 17 seats"
+  spelled("p s")   => none
   all_six[..6]     => "berries at least twice, is granted, with 2 lunches of berries in its span"
   pippins_tie[..9] => "noodles at least twice, is missed, with 1 lunch of noodles in its span"
   all_six[..10]    => "7 seats or more, is granted, with 7 seats"
@@ -169,4 +169,11 @@ test "each family pleads once and answers once, in its own voice and on its own 
       }
     }
   }
+}
+
+test "the Standing Orders explain petitions" {
+  var game = Game.new()
+  rules = game.reply("rules")
+  expect rules.contains("9. Each family presents one petition.")
+  expect rules.contains("10. Until it's settled, a petition is open if some orders from here on")
 }

@@ -41,7 +41,7 @@ const commands: List<(Text, Text)> = [
 pub fn rules(edit page: Page) {
   page.heading("Standing Orders")
   page.gap()
-  for index, rule in standing_orders { page.labeled("  {index + 1}. ", rule) }
+  for index, rule in standing_orders { page.labeled("{index + 1}. ".pad_start(5), rule) }
   page.paragraph("In the margin, the Clerk has written: A dish that comes last need only win once.")
 }
 
@@ -59,5 +59,15 @@ const standing_orders: List<Text> = [
   """
     Wren always gets better. If there are {motes_to_mend} Motes or more after lunch on a medicine's
     last day, they are the ones who help her.
+    """,
+  """
+    Each family presents one petition. Its span runs from that sitting to the one when it's due,
+    and both count. It is granted or missed just once, after its due lunch and before the next
+    season, by the seats and lunches then. Petitions change no seat, ranking or vote, nor the
+    mending.
+    """,
+  """
+    Until it's settled, a petition is open if some orders from here on would grant it. Otherwise it
+    is out of reach.
     """,
 ]

@@ -2,8 +2,6 @@ import ./calendar { sittings }
 import ./chairs { order_for }
 import ./year { Year }
 
-fn Year.reach(self) -> List<Dish> { vote.within_reach(@chamber, @sitting().menu()) }
-
 // Every way in which a chair can come to this sitting, having taken noodles whenever they could be
 // had, and anything at all when they couldn't. Sittings are numbered from 1.
 fn noodle_years(sitting: Int) -> List<Year> {

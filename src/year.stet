@@ -46,6 +46,13 @@ pub fn Year.sitting(self) -> Sitting {
   sittings[@lunches.size]
 }
 
+// Returns the dishes that some order leads to at the next vote.
+pub fn Year.reach(self) -> List<Dish> {
+  require not @is_over()
+
+  vote.within_reach(@chamber, @sitting().menu())
+}
+
 // Returns the numbers that settled a petition, or none if its due lunch is still to come.
 pub fn Year.verdict(self, petition: Petition) -> Tally? {
   if @lunches.size < petition.due { return none }
@@ -166,10 +173,27 @@ pub fn Year.sit(edit self, order: [Dish]) -> Outcome {
   }
 
   held = @rehearse(order)
+  (lunch_changes, event_changes) = @serve(held.winner)
+  Outcome { vote: held, lunch_changes, event_changes }
+}
+
+// Returns the year as it would stand if this dish won the next vote.
+pub fn Year.after(self, dish: Dish) -> Year {
+  require not @is_over()
+
+  var supposed = self
+  _ = supposed.serve(dish)
+  supposed
+}
+
+// Returns the changes from this lunch, and those from the next sitting's season.
+fn Year.serve(edit self, dish: Dish) -> (List<Change>, List<Change>) {
+  require not @is_over()
+
   ends_earache = sittings[@lunches.size].ends_earache
-  lunch_changes = @chamber.apply(:lunch(held.winner))
+  lunch_changes = @chamber.apply(:lunch(dish))
   if ends_earache { @mender = choose_mender(@chamber) }
-  @lunches.push(held.winner)
+  @lunches.push(dish)
   @after_lunch.push(@chamber)
 
   var event_changes = List<Change>()
@@ -177,5 +201,5 @@ pub fn Year.sit(edit self, order: [Dish]) -> Outcome {
     event_changes = @chamber.apply(event)
   }
 
-  Outcome { vote: held, lunch_changes, event_changes }
+  (lunch_changes, event_changes)
 }

@@ -1,7 +1,5 @@
 import ./chairs { all_six, order_for, order_numbered, pippins_tie, year_after, year_of }
 
-fn Year.reach(self) -> List<Dish> { vote.within_reach(@chamber, @sitting().menu()) }
-
 test "an order has to name each of today's dishes once" {
   var year = Year.new()
   expect year.sit([:noodles, :pears, :cake]) fails :not_on_menu(:cake)
