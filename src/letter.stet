@@ -3,6 +3,7 @@ import ./chamber { Seats }
 import ./dishes { Dish }
 import ./families { Family }
 import ./page { Page, listed, times }
+import ./petitions { Petition }
 import ./year { Year }
 
 pub fn write(edit page: Page, year: Year) {
@@ -23,8 +24,10 @@ pub fn write(edit page: Page, year: Year) {
 
   for family in Family.all {
     seats = year.chamber.seats(family)
+    petition = Petition.of(family)
+    part = "{message(family, fortune(seats))} {recollection(petition, year.has_granted(petition))}"
     page.gap()
-    page.labeled("  {family.title}:".pad_end(12), message(family, fortune(seats)))
+    page.labeled("  {family.title}:".pad_end(12), part)
   }
 
   page.paragraph("""
@@ -34,6 +37,12 @@ pub fn write(edit page: Page, year: Year) {
   page.paragraph("With love from the middle of you,")
   page.line("The Small Parliament of Lunch")
   page.paragraph("P.S. The Chair says that the Chair had nothing to do with any of it.")
+  if Petition.all.all(petition => year.has_granted(petition)) {
+    page.paragraph("""
+      P.P.S. All six of our petitions were granted, which has never happened before, in you or in
+      anybody. The Chair says that it was a coincidence. The Clerk is having it framed.
+      """)
+  }
 }
 
 fn lunches_asked_for(lunches: [Dish]) -> Text {
@@ -141,5 +150,59 @@ table message(family: Family, fortune: Fortune) -> Str {
     """
   :motes    | :crowded     => """
     (there are rather a lot of us. we've been asked to sit at the front. we're thinking about it.)
+    """
+}
+
+// One of these follows the family's message, whichever that is. So it only looks back to the day
+// that the petition was due, and doesn't say how large the family is now. The Brambles' begins with
+// a slash, which starts a new line of verse.
+table recollection(petition: Petition, is_granted: Bool) -> Str {
+  :oodles   | true  => """
+    We did a petition for noodles twice between July and November, and we GOT it!
+    """
+  :oodles   | false => """
+    We did a petition for noodles twice between July and November, and we didn't get it, but we got
+    to keep the PEN!
+    """
+
+  :pippins  | true  => """
+    Our petition to be the largest family in February was granted, and the portrait is thought very
+    like.
+    """
+  :pippins  | false => """
+    Our petition to be the largest family in February was not to be, but the hats came out
+    beautifully in the portrait.
+    """
+
+  :rumbles  | true  => """
+    A footnote, which doesn't count, records that our petition for eighteen seats in May was
+    granted.
+    """
+  :rumbles  | false => """
+    A footnote, which doesn't count, records that our petition for eighteen seats in May was missed,
+    and that we greatly enjoyed drafting it.
+    """
+
+  :dollops  | true  => """
+    We had the seven seats that we asked for in December, and it was lovely to use the good spoons.
+    """
+  :dollops  | false => """
+    We didn't have the seven seats that we asked for in December, but we had you, and that was
+    plenty.
+    """
+
+  :brambles | true  => """
+    / We begged two berry lunches, Wren, / and summer brought them, there and then.
+    """
+  :brambles | false => """
+    / Our summer berry plea fell through, / but what a summer, spent with you.
+    """
+
+  :motes    | true  => """
+    (we asked for at least four seats for every family today, and everybody has them.)
+    """
+  :motes    | false => """
+    (we asked for at least four seats for every family today, and not everybody has them, but
+    everybody has a place.)
     """
 }

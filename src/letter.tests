@@ -1,4 +1,4 @@
-import ./chairs { order_for, order_numbered, unwrapped, year_of }
+import ./chairs { all_six, order_for, order_numbered, pippins_tie, unwrapped, year_after, year_of }
 
 expect lunches_asked_for([:cake, :soup, :pears, :soup, :pears, :soup])
   == "barley soup 3 times, pears twice and cake once"
@@ -69,4 +69,37 @@ test "Pippins who have lost a seat over the year don't send out for more chairs"
 
   write(edit page, year)
   expect not unwrapped(page.lines.join(" ")).contains("more chairs")
+}
+
+fn letter_of(year: Year) -> Text {
+  var page = Page.new()
+  write(edit page, year)
+  page.lines.join("\n")
+}
+
+test "each family ends its part with how its own petition went" {
+  year = each(year_after(all_six), year_after(pippins_tie + [:soup]), year_of([:noodles]))
+  parts = letter_of(year).split_text("\n\n").map(part => unwrapped(part))
+  for petition in Petition.all {
+    sentence = recollection(petition, year.has_granted(petition)).trim_prefix("/ ")
+    expect parts.any(part => {
+      part.starts_with("{petition.family.title}: ") and part.ends_with(unwrapped(sentence))
+    })
+  }
+}
+
+test "the Brambles' sentence is a couplet of its own" {
+  expect letter_of(year_after(all_six)).contains("""
+    unmatched.
+                We begged two berry lunches, Wren,
+                and summer brought them, there and then.
+    """)
+}
+
+test "only a year with all six granted has the further postscript" {
+  expect letter_of(year_after(all_six)).contains("any of it.\n\nP.P.S. All six")
+
+  five = year_after(all_six[..13] + [:pears])
+  expect Petition.all.count(petition => five.has_granted(petition)) == 5
+  expect letter_of(each(five, year_of([:noodles]))).ends_with("nothing to do with any of it.")
 }

@@ -15,6 +15,10 @@ pub table Petition | family: Family | presented: Int | due: Int | terms: Terms {
   motes            | :motes         | 11             | 14       | :seats_for_all(4)
 }
 
+pub fn Petition.of(family: Family) -> Petition {
+  Petition.all.first_where(each => each.family == family) else panic("every family has one")
+}
+
 // The number that a petition's terms are about, and the least that would meet them.
 pub data Tally { count: Int, needed: Int }
 
