@@ -32,7 +32,7 @@ fn read_speech(edit page: Page, family: Family, speech: Str) {
 }
 
 fn present(edit page: Page, petition: Petition) {
-  due = dated(petition.due)
+  due = "sitting {dated(petition.due)}"
   counted = match petition.terms {
     :lunches(_, _) => "from today to {due}, both included"
     :seats(_) | :most_seats | :seats_for_all(_) => "counted after lunch at {due}"
@@ -46,9 +46,9 @@ fn present(edit page: Page, petition: Petition) {
 }
 
 // Sittings are numbered from 1.
-fn dated(sitting: Int) -> Text { "sitting {sitting} ({sittings[sitting - 1].month()})" }
+pub fn dated(sitting: Int) -> Text { "{sitting} ({sittings[sitting - 1].month()})" }
 
-fn terms(petition: Petition) -> Text {
+pub fn terms(petition: Petition) -> Text {
   match petition.terms {
     :seats(needed) => "{needed} seats or more"
     :lunches(dish, needed) => "{dish.title} at least {times(needed)}"
@@ -90,11 +90,11 @@ pub fn read_verdict(edit page: Page, petition: Petition, tally: Tally) {
 }
 
 // Says how a petition went, and the numbers that decided it.
-fn settlement(petition: Petition, tally: Tally) -> Text {
+pub fn settlement(petition: Petition, tally: Tally) -> Text {
   seats = tally.count.with_noun("seat", "seats")
   numbers = match petition.terms {
     :seats(_) => seats
-    :lunches(dish, _) => "{tally.count.with_noun("lunch", "lunches")} of {dish.title} in its span"
+    :lunches(_, _) => "{tally.count.with_noun("lunch", "lunches")} in its span"
     :most_seats => "{seats} to the largest other family's {tally.needed - 1}"
     :seats_for_all(_) => "{seats} for the smallest family"
   }

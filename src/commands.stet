@@ -9,6 +9,7 @@ pub type Command =
   | count
   | why(List<Family>)
   | rankings
+  | petitions
   | rules
   | help
   | quit
@@ -28,6 +29,7 @@ pub fn parse(line: Str) -> Command {
     ["why"] => :why(Family.all)
     ["why", name] => :why([parse_family(name)])
     ["table"] => :rankings
+    ["petitions"] => :petitions
     ["rules"] => :rules
     ["help"] | ["?"] => :help
     ["quit"] | ["q"] | ["exit"] => :quit

@@ -6,6 +6,7 @@ import ./dishes { Dish }
 import ./families { Family }
 import ./guide
 import ./letter
+import ./lookahead
 import ./page { Page }
 import ./reasons
 import ./recovery
@@ -104,6 +105,7 @@ fn Game.obey(edit self, edit page: Page, line: Str) {
   match commands.parse(line) {
     :help => guide.help(edit page)
     :rules => guide.rules(edit page)
+    :petitions => lookahead.list_petitions(edit page, @year, @sittings_opened())
     :quit if @year.is_over() => @go_on(edit page)  // Nobody who got this far misses the letter.
     :quit => @adjourn(edit page)
     :go_on => @go_on(edit page)
@@ -116,6 +118,10 @@ fn Game.obey(edit self, edit page: Page, line: Str) {
     }
     :rankings => clerk.read_rankings(edit page, @year)
   }
+}
+
+fn Game.sittings_opened(self) -> Int {
+  @year.lunches.size + if @stage is :in_session { 1 } else { 0 }
 }
 
 fn Game.go_on(edit self, edit page: Page) {

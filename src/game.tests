@@ -145,8 +145,8 @@ test verdict_after {
   spelled("l l s") => "18 seats or more, is granted, with 18 seats"
   spelled("p l s") => "18 seats or more, is missed, with 17 seats"
   spelled("p s")   => none
-  all_six[..6]     => "berries at least twice, is granted, with 2 lunches of berries in its span"
-  pippins_tie[..9] => "noodles at least twice, is missed, with 1 lunch of noodles in its span"
+  all_six[..6]     => "berries at least twice, is granted, with 2 lunches in its span"
+  pippins_tie[..9] => "noodles at least twice, is missed, with 1 lunch in its span"
   all_six[..10]    => "7 seats or more, is granted, with 7 seats"
   pippins_tie      =>
     "more seats than any other family, is missed, with 11 seats to the largest other family's 11"
@@ -176,4 +176,19 @@ test "the Standing Orders explain petitions" {
   rules = game.reply("rules")
   expect rules.contains("9. Each family presents one petition.")
   expect rules.contains("10. Until it's settled, a petition is open if some orders from here on")
+}
+
+test "a petition is to come until its sitting opens" {
+  (held, terms) = each((0, "18 seats or more"), (10, "at least 4 seats for every family"))
+  var game = game_after(all_six[..held])
+  expect game.reply("petitions").contains("{terms}: to come")
+  _ = game.answer("")
+  expect game.reply("petitions").contains("{terms}: open")
+}
+
+test "a petition that's out of reach isn't missed until its due lunch" {
+  var game = game_after(spelled("p s"))
+  expect game.reply("petitions").contains("18 seats or more: out of reach")
+  _ = game.get(:lentils)
+  expect game.reply("petitions").contains("18 seats or more: missed, with 17 seats")
 }

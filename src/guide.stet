@@ -33,7 +33,8 @@ const commands: List<(Text, Text)> = [
   ("try p l n", "See how an order would go, without holding the vote."),
   ("why, or why motes", "Hear the reasons behind all the rankings, or one."),
   ("table", "See the seats and rankings again."),
-  ("rules", "Read how votes are counted, and how seats change."),
+  ("petitions", "See what each family asks for, and how that stands."),
+  ("rules", "Read how votes, seats and petitions work."),
   ("help", "See this list again."),
   ("quit", "Leave. The year isn't saved."),
 ]

@@ -7,6 +7,7 @@ const clerk_source: [u8] = embed "clerk.stet"
 const game_source: [u8] = embed "game.stet"
 const guide_source: [u8] = embed "guide.stet"
 const letter_source: [u8] = embed "letter.stet"
+const lookahead_source: [u8] = embed "lookahead.stet"
 const pleas_source: [u8] = embed "pleas.stet"
 const reasons_source: [u8] = embed "reasons.stet"
 const recovery_source: [u8] = embed "recovery.stet"
@@ -21,8 +22,8 @@ const not_letters = ascii_set_where(c => c is not 'a'..='z')
 
 test "no word shames a food, or Wren for eating it" {
   source = each(
-    calendar_source, clerk_source, game_source, guide_source, letter_source, pleas_source,
-    reasons_source, recovery_source,
+    calendar_source, clerk_source, game_source, guide_source, letter_source, lookahead_source,
+    pleas_source, reasons_source, recovery_source,
   )
   words = source.utf8_lossy().lower_ascii().split_in(not_letters).map(word => "{word}")
   expect shaming_words.words().filter(word => words.has(word)) == []
