@@ -10,6 +10,7 @@ pub type Command =
   | why(List<Family>)
   | rankings
   | petitions
+  | calendar
   | rules
   | help
   | quit
@@ -30,6 +31,7 @@ pub fn parse(line: Str) -> Command {
     ["why", name] => :why([parse_family(name)])
     ["table"] => :rankings
     ["petitions"] => :petitions
+    ["calendar"] => :calendar
     ["rules"] => :rules
     ["help"] | ["?"] => :help
     ["quit"] | ["q"] | ["exit"] => :quit

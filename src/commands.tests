@@ -7,6 +7,8 @@ test parse {
   "try c y"                             => :rehearse([:cake, :yogurt])
   "count"                               => :count
   "why the Motes"                       => :why([:motes])
+  "petitions"                           => :petitions
+  "Calendar"                            => :calendar
   "QUIT"                                => :quit
 }
 

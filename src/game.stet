@@ -106,6 +106,7 @@ fn Game.obey(edit self, edit page: Page, line: Str) {
     :help => guide.help(edit page)
     :rules => guide.rules(edit page)
     :petitions => lookahead.list_petitions(edit page, @year, @sittings_opened())
+    :calendar => lookahead.show_calendar(edit page, @year)
     :quit if @year.is_over() => @go_on(edit page)  // Nobody who got this far misses the letter.
     :quit => @adjourn(edit page)
     :go_on => @go_on(edit page)

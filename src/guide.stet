@@ -34,6 +34,7 @@ const commands: List<(Text, Text)> = [
   ("why, or why motes", "Hear the reasons behind all the rankings, or one."),
   ("table", "See the seats and rankings again."),
   ("petitions", "See what each family asks for, and how that stands."),
+  ("calendar", "See the lunches so far, and the menus to come."),
   ("rules", "Read how votes, seats and petitions work."),
   ("help", "See this list again."),
   ("quit", "Leave. The year isn't saved."),
