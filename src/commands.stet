@@ -11,11 +11,12 @@ pub type Command =
   | rankings
   | petitions
   | calendar
+  | plan(List<Dish>)
   | rules
   | help
   | quit
 
-pub type Unclear = not_a_dish | not_a_family
+pub type Unclear = not_a_dish | not_a_family | not_a_plan
 
 const separators = ascii_set(" \t\r,.;>")
 const fillers: List<Text> = ["", "and", "then", "the", "vs"]
@@ -32,6 +33,7 @@ pub fn parse(line: Str) -> Command {
     ["table"] => :rankings
     ["petitions"] => :petitions
     ["calendar"] => :calendar
+    ["plan", ..] => :plan(parse_dishes(words[1..]) catch _ { fail Unclear.not_a_plan })
     ["rules"] => :rules
     ["help"] | ["?"] => :help
     ["quit"] | ["q"] | ["exit"] => :quit

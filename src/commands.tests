@@ -9,11 +9,14 @@ test parse {
   "why the Motes"                       => :why([:motes])
   "petitions"                           => :petitions
   "Calendar"                            => :calendar
+  "plan barley soup, soup then p p"     => :plan([:soup, :soup, :pears, :pears])
   "QUIT"                                => :quit
 }
 
 expect parse("why") == :why(Family.all)
 expect parse("noodles pizza") fails :not_a_dish
+expect parse("plan n toast") fails :not_a_plan
+expect parse(each("pln n", "petition", "calendar?")) fails :not_a_dish
 expect parse("why not") fails :not_a_family
 
 test "a dish's first letter is enough" {

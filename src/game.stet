@@ -8,6 +8,7 @@ import ./guide
 import ./letter
 import ./lookahead
 import ./page { Page }
+import ./plans { BadPlan }
 import ./reasons
 import ./recovery
 import ./vote { is_whole_order, left_after }
@@ -93,6 +94,7 @@ pub fn Game.answer(edit self, line: Str) -> Page uses nothing {
     page.paragraph(match problem {
       Unclear(unclear) => explain_unclear(unclear)
       BadOrder(bad) => "Point of order: {explain_bad_order(bad)}."
+      BadPlan(bad) => explain_bad_plan(bad)
       InRecess(_) => "The house isn't sitting just now."
     })
   }
@@ -107,6 +109,8 @@ fn Game.obey(edit self, edit page: Page, line: Str) {
     :rules => guide.rules(edit page)
     :petitions => lookahead.list_petitions(edit page, @year, @sittings_opened())
     :calendar => lookahead.show_calendar(edit page, @year)
+    :plan(dishes) =>
+      lookahead.show_plan(edit page, plans.suppose(@year, dishes), @sittings_opened())
     :quit if @year.is_over() => @go_on(edit page)  // Nobody who got this far misses the letter.
     :quit => @adjourn(edit page)
     :go_on => @go_on(edit page)
@@ -170,6 +174,9 @@ fn explain_unclear(unclear: Unclear) -> Text {
     :not_a_family => "No family answers to that name. Type why by itself to hear from them all."
     :not_a_dish =>
       "The Clerk can't find that among the dishes or the commands. Type help for a list."
+    :not_a_plan => """
+      That plan has a word that isn't a dish. The dishes are {clerk.names(Dish.all)}.
+      """
   }
 }
 
@@ -178,5 +185,16 @@ fn explain_bad_order(bad: BadOrder) -> Text {
     :not_on_menu(dish) => "today's menu has no {dish.title}"
     :repeated(dish) => "you have named {dish.name} more than once"
     :left_out(dishes) => "you have left out {clerk.names(dishes)}"
+  }
+}
+
+fn explain_bad_plan(bad: BadPlan) -> Text {
+  match bad {
+    :no_dishes => "That plan has no dishes. Name one for each sitting, as in plan p l p."
+    :too_long(_, 0) => "There are no votes left to plan for."
+    :too_long(dishes, votes_left) => """
+      That plan has {dishes} dishes, and the year has only {votes_left.with_noun("vote", "votes")}
+      left.
+      """
   }
 }

@@ -192,3 +192,85 @@ test "a petition that's out of reach isn't missed until its due lunch" {
   _ = game.get(:lentils)
   expect game.reply("petitions").contains("18 seats or more: missed, with 17 seats")
 }
+
+test "a plan shows each step, and stops at a dish that's out of reach" {
+  var game = first_sitting()
+  expect game.answer("plan n n n pears").lines == [
+    "",
+    "The Clerk takes up a pencil. This is only supposing, and changes nothing.",
+    "",
+    "  Seats after                   Oodles Pippins Rumbles Dollops Brambles Motes",
+    "   1  March         noodles         15      11      11       4        7     2",
+    "   2  April         noodles         21       9       9       3        6     1",
+    "   3  May           noodles         27       8       8       2        5     1",
+    "        The Rumbles' petition would be missed, with 8 seats.",
+    "",
+    "The plan stops at sitting 4 (June), where pears would be on the menu but out",
+    "of reach. There, only berries would be within reach.",
+    "",
+    "In what order, Chair? Name noodles, pears and lentils.",
+  ]
+  expect game == first_sitting()
+}
+
+test "a plan stops at once if its first dish is off the menu" {
+  var game = first_sitting()
+  expect game.reply("plan soup").contains(unwrapped("""
+    changes nothing. The plan stops at sitting 1 (March), where soup would be off the menu. There,
+    noodles, pears and lentils would be within reach.
+    """))
+}
+
+test "a bad plan is refused whole, with the reason" {
+  (held, line, reason) = each(
+    (0, "plan", "That plan has no dishes."),
+    (0, "plan n toast", "That plan has a word that isn't a dish."),
+    (0, "plan" + " n".repeat(15), "That plan has 15 dishes, and the year has only 14 votes left."),
+    (13, "plan c c", "That plan has 2 dishes, and the year has only 1 vote left."),
+    (14, "plan n", "There are no votes left to plan for."),
+  )
+  var game = game_after(all_six[..held])
+  reply = game.reply(line)
+  expect reply.starts_with(reason) and not reply.contains("pencil")
+}
+
+test "a plan shows a season only until it has been announced" {
+  var game = game_after(all_six[..10])
+  steps = unwrapped("""
+    11 January soup 11 9 5 3 8 6
+    12 Late January soup 9 11 4 2 7 10
+    The Motes would do the mending.
+    Then at sitting 13 (February), noodles, pears, lentils and yogurt would be within reach.
+    """)
+  expect game.reply("plan soup soup").contains("Motes 11 January medicine 13 7 6 4 10 2 {steps}")
+  expect game.reply("").contains("Dollops 7 -> 4 halved by the medicine")
+  expect game.reply("plan soup soup").contains("Brambles Motes {steps}")
+}
+
+test "one plan, made before the first sitting, foretells the year that grants all six" {
+  var game = Game.new()
+  plan = game.reply("plan {clerk.names(all_six)}")
+  expect Petition.all.all(each => plan.contains("{each.family.title}' petition would be granted"))
+  expect plan.contains("soup 9 11 4 2 7 10 The Motes would do the mending.")
+  expect plan.contains("14 March Again cake 11 18 9 4 9 11")
+  expect plan.contains("That would be the last lunch of the year.")
+}
+
+test "looking ahead works in a sitting or a recess, and changes nothing" {
+  var game = game_after(all_six[..each(0, 10, 14)])
+  if not game.year.is_over() and each(true, false) { _ = game.answer("") }
+  before = copy game
+  reply = game.reply(each("petitions", "calendar", "plan p", "plan s s", "plan", "plan toast"))
+  expect not reply.contains("isn't sitting") and game == before
+}
+
+test "after the last vote, all six petitions are settled" {
+  var game = game_after(all_six)
+  expect game.reply("petitions").count(": granted, with") == 6
+}
+
+test "help lists the ways to look ahead" {
+  var game = Game.new()
+  command = each("petitions", "calendar", "plan")
+  expect game.answer("help").lines.any(line => line.starts_with("  {command} "))
+}

@@ -24,6 +24,7 @@ pub fn welcome(edit page: Page) {
 pub fn help(edit page: Page) {
   page.gap()
   for (example, meaning) in commands { page.labeled("  {example}".pad_end(25), meaning) }
+  page.paragraph("Between sittings, you can still look ahead with petitions, calendar and plan.")
 }
 
 const commands: List<(Text, Text)> = [
@@ -35,6 +36,7 @@ const commands: List<(Text, Text)> = [
   ("table", "See the seats and rankings again."),
   ("petitions", "See what each family asks for, and how that stands."),
   ("calendar", "See the lunches so far, and the menus to come."),
+  ("plan p l p", "Suppose those lunches, one for each coming vote."),
   ("rules", "Read how votes, seats and petitions work."),
   ("help", "See this list again."),
   ("quit", "Leave. The year isn't saved."),

@@ -1,9 +1,11 @@
 // What the Clerk shows a chair who looks ahead. None of it gives away an order or a story.
 import ./calendar { sittings }
-import ./chamber { Cause }
+import ./chamber { Cause, Chamber }
 import ./clerk
+import ./families { Family }
 import ./page { Page }
 import ./petitions { Petition }
+import ./plans { Obstacle, Plan }
 import ./prospects
 import ./year { Year }
 
@@ -40,6 +42,70 @@ pub fn show_calendar(edit page: Page, year: Year) {
     if sitting.ends_earache { notes.push("mender chosen") }
     mark = if index == year.lunches.size { "next >" } else { "" }
     page.line("  {mark.pad_end(7)}{day(index + 1)}{food.pad_end(37)}{notes.join(", ")}")
+  }
+}
+
+// `opened` is how many sittings have opened so far. Their seasons have already been announced.
+pub fn show_plan(edit page: Page, plan: Plan, opened: Int) {
+  var rows = Page.new()
+  for step, year in plan.years {
+    if step > 0 { show_latest_lunch(edit rows, year) }
+
+    next = year.lunches.size + 1
+    if next > opened and not year.is_over() and year.sitting().event is some(season) {
+      show_seats(edit rows, next, season, year.chamber)
+    }
+  }
+
+  page.paragraph("The Clerk takes up a pencil. This is only supposing, and changes nothing.")
+  if not rows.lines.is_empty() {
+    page.gap()
+    page.line("  Seats after".pad_end(31) + Family.all.map(family => " {family.title}").join(""))
+    for row in rows.lines { page.line(row) }
+  }
+
+  last = plan.years.last() else panic("a plan begins with the year as it stands")
+  page.paragraph(conclusion(last, plan.obstacle))
+}
+
+fn show_latest_lunch(edit page: Page, year: Year) {
+  held = year.lunches.size
+  show_seats(edit page, held, :lunch(year.lunches[held - 1]), year.after_lunch[held - 1])
+
+  indent = " ".repeat(8)
+  if year.just_settled() is some((petition, tally)) {
+    page.labeled(indent, """
+      The {petition.family.title}' petition would be {clerk.settlement(petition, tally)}.
+      """)
+  }
+
+  if sittings[held - 1].ends_earache and year.mender is some(mender) {
+    page.labeled(indent, "The {mender.title} would do the mending.")
+  }
+}
+
+fn show_seats(edit page: Page, sitting: Int, cause: Cause, chamber: Chamber) {
+  seats = Family.all.map(family => "{chamber.seats(family)}".pad_start(family.title.size + 1))
+  page.line("  {day(sitting)}{cause_name(cause).pad_end(11)}{seats.join("")}")
+}
+
+// `year` is as the plan leaves it.
+fn conclusion(year: Year, obstacle: Obstacle?) -> Text {
+  if year.is_over() { return "That would be the last lunch of the year." }
+  next = "sitting {clerk.dated(year.lunches.size + 1)}"
+  reach = match year.reach() {
+    [only] => "only {only.name} would be within reach"
+    several => "{clerk.names(several)} would be within reach"
+  }
+
+  match obstacle {
+    none => "Then at {next}, {reach}."
+    some(:off_the_menu(dish)) =>
+      "The plan stops at {next}, where {dish.name} would be off the menu. There, {reach}."
+    some(:out_of_reach(dish)) => """
+      The plan stops at {next}, where {dish.name} would be on the menu but out of reach. There,
+      {reach}.
+      """
   }
 }
 
