@@ -1,5 +1,6 @@
 // A careful player, who knows only the Standing Orders and what is printed. They foresee each round
 // and each change of seats with a pencil, and use none of the game's own counting.
+import ./chairs { all_six }
 import ./game { Game }
 
 // One row of the printed rankings, with each dish's gain.
@@ -111,9 +112,9 @@ fn read_list(text: Str, lead_in: Str, conjunction: Str) -> List<Text> {
 
 // The Clerk has to name just the dishes that some order leads to.
 fn check_reach(lines: [Text], benches: [Bench]) {
-  winners = Set.of(all_plans(benches).map(plan => plan.winner))
-  lead_in = if winners.size == 1 { "every order ends in " } else { "they could be led to " }
-  expect read_list(lines.join(" "), lead_in, "or") == winners.keys().sorted()
+  reach = winners(benches)
+  lead_in = if reach.size == 1 { "every order ends in " } else { "they could be led to " }
+  expect read_list(lines.join(" "), lead_in, "or") == reach.sorted()
 }
 
 // The count has to give each pair once, with its votes.
@@ -269,8 +270,159 @@ fn check_letter(lines: [Text], lunches: [Text], mender: Str) {
   expect read_list(letter, "We asked for ", "and") == tallies.sorted()
 }
 
+// What the player saw of one sitting.
+data Day {
+  opening: List<Text>,
+  benches: List<Bench>,  // As they stood at the vote.
+  order: List<Text>,
+  outcome: List<Text>,
+  lunch: Text,
+  after_lunch: List<Bench>,
+}
+
+// The petitions, copied by hand from their terms.
+table Wish | family: Str | first: Int | last: Int {
+  rumbles  | "Rumbles"   | 1          | 3
+  brambles | "Brambles"  | 4          | 6
+  oodles   | "Oodles"    | 5          | 9
+  dollops  | "Dollops"   | 7          | 10
+  pippins  | "Pippins"   | 10         | 13
+  motes    | "Motes"     | 11         | 14
+}
+
+// Returns whether the terms are met, and the numbers that bear on that.
+fn Wish.judge(self, benches: [Bench], lunches: [Text]) -> (Bool, List<Int>) {
+  own = benches.sum(bench => if bench.family == @family { bench.seats } else { 0 })
+  others = benches.filter(bench => bench.family != @family).map(bench => bench.seats).sorted()
+  berries = lunches[@first - 1..].count(lunch => lunch == "berries")
+  noodles = lunches[@first - 1..].count(lunch => lunch == "noodles")
+  match self {
+    :rumbles => (own >= 18, [own])
+    :brambles => (berries >= 2, [berries])
+    :oodles => (noodles >= 2, [noodles])
+    :dollops => (own >= 7, [own])
+    :pippins => (others.all(seats => own > seats), [own, others[4]])
+    :motes => (benches.all(bench => bench.seats >= 4), [min(own, others[0])])
+  }
+}
+
+fn winners(benches: [Bench]) -> List<Text> {
+  Set.of(all_plans(benches).map(plan => plan.winner)).keys()
+}
+
+// Tries every order at every sitting that's left. Only the rankings are taken from the later days.
+fn Wish.can_be_had(self, rules: Rules, days: [Day], benches: [Bench], lunches: [Text]) -> Bool {
+  winners(benches).any(lunch => {
+    fed = benches.map(bench => Bench { ..bench, seats: bench.at_lunch(rules, lunch).after })
+    eaten = lunches + [lunch]
+    if eaten.size == @last { return @judge(fed, eaten).0 }
+
+    var next = copy days[eaten.size].benches
+    for index, bench in fed {
+      next[index].seats = bench.seats
+      if season_at(eaten.size + 1) is some(season)
+          and bench.in_season(rules, season) is some(change) {
+        next[index].seats = change.after
+      }
+    }
+
+    @can_be_had(rules, days, next, eaten)
+  })
+}
+
+fn numbers_in(text: Str) -> List<Int> { text.words().filter_map(word => word.to_int()) }
+
+// The Clerk has to give a true line to each pending petition, and none to any other.
+fn check_pending(rules: Rules, days: [Day], sitting: Int) {
+  Day { opening, benches, .. } = days[sitting - 1]
+  lunches = days[..sitting - 1].map(day => day.lunch)
+  for wish in Wish.all {
+    span = " {wish.first}-{wish.last} "
+    lines = opening.filter(line => line.starts_with(wish.family) and line.contains(span))
+    expect lines.size == if wish.first <= sitting <= wish.last { 1 } else { 0 }
+    for line in lines {
+      progress = line.cut_text(span).1 else panic("the line has its span")
+      expect numbers_in(progress.replace(" of 2", "")) == wish.judge(benches, lunches).1
+      is_open = wish.can_be_had(rules, days, benches, lunches)
+      expect progress.ends_with(if is_open { " open" } else { " out of reach" })
+    }
+  }
+}
+
+// If a petition was due, returns its verdict as a plan would have put it.
+fn check_verdict(days: [Day], sitting: Int) -> Text? {
+  Day { outcome, after_lunch, .. } = days[sitting - 1]
+  said = outcome.join(" ")
+  due = Wish.all.filter(wish => wish.last == sitting)
+  expect said.count("' petition, for ") == due.size
+
+  wish = try due.first()
+  (is_met, numbers) = wish.judge(after_lunch, days[..sitting].map(day => day.lunch))
+  terms = said.cut_text("The {wish.family}' petition, for ").1 else panic("no verdict")
+  verdict = terms.cut('.').0.cut_text(", is ").1 else panic("no verdict")
+  expect verdict.starts_with(if is_met { "granted" } else { "missed" })
+  expect numbers_in(verdict) == numbers
+  "The {wish.family}' petition would be {verdict}."
+}
+
+// A row of a plan, such as "1 March pears 8 17 15 4 7 2".
+fn row(days: [Day], sitting: Int, cause: Str, benches: [Bench]) -> Text {
+  seats = benches.map(bench => "{bench.seats}").join(" ")
+  "{sitting} {month(days[sitting - 1])} {cause} {seats}"
+}
+
+fn month(day: Day) -> Text { day.opening[1].trim_prefix("== ").cut(':').0 }
+
+// All that a plan should have said of these sittings, going by what then happened. `held` votes
+// came before it, and `opened` sittings had opened.
+fn hindsight(days: [Day], mender: Str, held: Int, opened: Int, last: Int) -> Text {
+  var told = List<Text>()
+  for sitting in held + 1..=min(last + 1, 14) {
+    day = days[sitting - 1]
+    if sitting > opened and season_at(sitting) is some(season) {
+      told.push(row(days, sitting, season.name.replace("_", " "), day.benches))
+    }
+
+    if sitting > last { break }
+    told.push(row(days, sitting, day.lunch, day.after_lunch))
+    if check_verdict(days, sitting) is some(verdict) { told.push(verdict) }
+    if sitting == 12 { told.push("The {mender} would do the mending.") }
+  }
+
+  told.join(" ")
+}
+
+// Plays the same year again. Before and after each sitting opens, plans the next lunch, and then
+// all the rest.
+fn check_plans(days: [Day], mender: Str) {
+  var game = Game.new()
+  for held, day in days {
+    for opened in [held, held + 1] {
+      if opened > held { expect reply(edit game, "") == day.opening }
+      for last in [held + 1, 14] {
+        lunches = days[held..last].map(planned => planned.lunch).join(" ")
+        shown = reply(edit game, "plan {lunches}").filter(line => line != "").join(" ")
+        ending = if last == 14 {
+          "That would be the last lunch"
+        } else {
+          "Then at sitting {last + 1} ({month(days[last])}), "
+        }
+
+        expect shown.contains("Motes {hindsight(days, mender, held, opened, last)} {ending}")
+        if last < 14 {
+          reach = shown.replace("), only ", "), ").replace(" would be within reach", "")
+          expect read_list(reach, ending, "and") == winners(days[last].benches).sorted()
+        }
+      }
+    }
+
+    expect reply(edit game, day.order.join(" ")) == day.outcome
+  }
+}
+
 // `choose` gives the order for each sitting, from its number and its rankings.
 fn play_year(choose: fn(Int, [Bench]) -> List<Text>) {
+  var days = List<Day>()
   var game = Game.new(), benches = List<Bench>(), lunches = List<Text>(), mender = ""
   rules = read_rules(reply(edit game, "rules"))
   for sitting in 1..=14 {
@@ -279,7 +431,7 @@ fn play_year(choose: fn(Int, [Bench]) -> List<Text>) {
     check_changes(edit benches, opening, by_season)
     shown = read_benches(opening)
     if sitting > 1 { expect seating(shown) == seating(benches) }
-    benches = shown
+    benches = copy shown
 
     check_reach(opening, benches)
     check_count(reply(edit game, "count"), benches)
@@ -297,6 +449,7 @@ fn play_year(choose: fn(Int, [Bench]) -> List<Text>) {
     by_lunch = benches.map(bench => bench.at_lunch(rules, winner))
     check_changes(edit benches, outcome, by_lunch)
     lunches.push(winner)
+    days.push(Day { opening, benches: shown, order, outcome, lunch: winner, after_lunch: benches })
 
     expect outcome.join(" ").count("Wren feels better") == if sitting == 12 { 1 } else { 0 }
     if sitting == 12 { mender = check_night(outcome, benches, rules) }
@@ -304,6 +457,13 @@ fn play_year(choose: fn(Int, [Bench]) -> List<Text>) {
 
   check_letter(reply(edit game, ""), lunches, mender)
   expect game.has_ended()
+
+  for sitting in 1..=14 {
+    check_pending(rules, days, sitting)
+    _ = check_verdict(days, sitting)
+  }
+
+  check_plans(days, mender)
 }
 
 test "a careful player foresees every number in the year" (picks: [[u8; 5]; 14]) {
@@ -323,5 +483,13 @@ test "a careful player foresees a year spent on one dish" {
   play_year((_, benches) => {
     plans = all_plans(benches)
     (plans.first_where(plan => plan.winner == wish) else plans[0]).order
+  })
+}
+
+// Random orders seldom grant the later petitions.
+test "a careful player foresees the year that grants all six petitions" {
+  play_year((sitting, benches) => {
+    plan = all_plans(benches).first_where(each => each.winner == all_six[sitting - 1].name)
+    (plan else panic("each of those lunches is within reach")).order
   })
 }
