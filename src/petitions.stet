@@ -24,9 +24,26 @@ pub data Tally { count: Int, needed: Int }
 
 pub fn Tally.is_enough(self) -> Bool { @count >= @needed }
 
+// The terms as a player would check them by hand, given the seats and the year's lunches on the due
+// day. The numbers are written out again here, so that a slip in the table can't change both.
+pub spec fn terms_are_met(petition: Petition, chamber: Chamber, lunches: [Dish]) -> Bool {
+  match petition {
+    :rumbles => lunches.size == 3 and chamber.seats(:rumbles) >= 18
+    :brambles => lunches.size == 6 and lunches[3..].count(lunch => lunch == :berries) >= 2
+    :oodles => lunches.size == 9 and lunches[4..].count(lunch => lunch == :noodles) >= 2
+    :dollops => lunches.size == 10 and chamber.seats(:dollops) >= 7
+    :pippins => lunches.size == 13 and every other: Family {
+      other == :pippins or chamber.seats(:pippins) > chamber.seats(other)
+    }
+    :motes => lunches.size == 14 and every family: Family { chamber.seats(family) >= 4 }
+  }
+}
+
 // `lunches` are all of the year's so far.
 pub fn Petition.tally(self, chamber: Chamber, lunches: [Dish]) -> Tally {
   require @presented - 1 <= lunches.size <= @due
+
+  claim if lunches.size == @due { result.is_enough() == terms_are_met(self, chamber, lunches) }
 
   match @terms {
     :seats(needed) => Tally { count: chamber.seats(@family), needed }

@@ -1,5 +1,4 @@
 import ./chairs { all_six, pippins_tie, spelled, year_after, year_of }
-import ./dishes { Dish }
 
 fn in_recess(lunches: [Dish], petition: Petition) -> Standing {
   standing(year_after(lunches), lunches.size, petition)

@@ -26,7 +26,7 @@ pub spec fn left_after(chamber: Chamber, order: [Dish], rounds: Int) -> Dish {
   if beats(chamber, order[rounds], holder) { order[rounds] } else { holder }
 }
 
-spec fn leads_to(chamber: Chamber, order: [Dish], dish: Dish) -> Bool {
+pub spec fn leads_to(chamber: Chamber, order: [Dish], dish: Dish) -> Bool {
   order.size > 0 and left_after(chamber, order, order.size - 1) == dish
 }
 

@@ -3,7 +3,7 @@ import ./calendar { Sitting, sittings }
 import ./chamber { Cause, Chamber, Change, seats_due }
 import ./dishes { Dish }
 import ./families { Family }
-import ./petitions { Petition, Tally }
+import ./petitions { Petition, Tally, terms_are_met }
 import ./vote { Vote, is_whole_order }
 
 // The Motes' speeches spell this number out.
@@ -17,6 +17,9 @@ pub type Year {
 }
   claim @lunches.size <= sittings.size
   claim @after_lunch.size == @lunches.size
+
+  // A lunch adds at most 6 seats and a season 3, so supposing a lunch can never overflow.
+  claim every family: Family { @chamber.seats(family) <= 13 + 9 * @lunches.size }
 
   // No year ends without Wren's recovery.
   claim every i in 0..@lunches.size {
@@ -46,25 +49,50 @@ pub fn Year.sitting(self) -> Sitting {
   sittings[@lunches.size]
 }
 
+pub spec fn Year.can_be_led_to(self, dish: Dish) -> Bool {
+  not @is_over() and any order: List<Dish> {
+    is_whole_order(@sitting().menu(), order) and vote.leads_to(@chamber, order, dish)
+  }
+}
+
 // Returns the dishes that some order leads to at the next vote.
 pub fn Year.reach(self) -> List<Dish> {
   require not @is_over()
 
+  claim every dish: Dish { result.has(dish) == @can_be_led_to(dish) }
+
   vote.within_reach(@chamber, @sitting().menu())
+}
+
+// Whether the terms were met, by the seats and lunches just after the due lunch.
+pub spec fn Year.met_terms(self, petition: Petition) -> Bool {
+  @lunches.size >= petition.due
+    and terms_are_met(petition, @after_lunch[petition.due - 1], @lunches[..petition.due])
 }
 
 // Returns the numbers that settled a petition, or none if its due lunch is still to come.
 pub fn Year.verdict(self, petition: Petition) -> Tally? {
+  claim (result is none) == (@lunches.size < petition.due)
+  claim if result is some(tally) { tally.is_enough() == @met_terms(petition) }
+
   if @lunches.size < petition.due { return none }
   petition.tally(@after_lunch[petition.due - 1], @lunches[..petition.due])
 }
 
 pub fn Year.has_granted(self, petition: Petition) -> Bool {
+  claim result == @met_terms(petition)
+
   @verdict(petition) is some(tally) and tally.is_enough()
 }
 
 // Returns the petition that the latest lunch settled, if any.
 pub fn Year.just_settled(self) -> (Petition, Tally)? {
+  claim every petition: Petition {
+    (result is some((settled, _)) and settled == petition) == (petition.due == @lunches.size)
+  }
+
+  claim if result is some((petition, tally)) { @verdict(petition) == tally }
+
   petition = try Petition.all.first_where(each => each.due == @lunches.size)
   (petition, try @verdict(petition))
 }
@@ -172,6 +200,24 @@ pub fn Year.sit(edit self, order: [Dish]) -> Outcome {
     @mender == old @mender
   }
 
+  // The seats are recorded as lunch left them, before the season, and no earlier record changes.
+  claim if succeeds {
+    @after_lunch[..@lunches.size - 1] == old @after_lunch and every family: Family {
+      @after_lunch[@lunches.size - 1].seats(family)
+        == seats_after_lunch(old self, result.vote.winner, family)
+    }
+  }
+
+  // Once a petition is settled, it stays as it was.
+  claim every petition: Petition {
+    if petition.due <= (old @lunches).size {
+      @met_terms(petition) == (old self).met_terms(petition)
+    }
+  }
+
+  // Whichever order brought this lunch, the year is now just as `after` supposed.
+  claim if succeeds { self == (old self).after(result.vote.winner) }
+
   held = @rehearse(order)
   (lunch_changes, event_changes) = @serve(held.winner)
   Outcome { vote: held, lunch_changes, event_changes }
@@ -180,6 +226,9 @@ pub fn Year.sit(edit self, order: [Dish]) -> Outcome {
 // Returns the year as it would stand if this dish won the next vote.
 pub fn Year.after(self, dish: Dish) -> Year {
   require not @is_over()
+
+  claim never panics
+  claim result.lunches == @lunches + [dish]
 
   var supposed = self
   _ = supposed.serve(dish)
