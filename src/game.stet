@@ -79,6 +79,28 @@ pub fn Game.answer(edit self, line: Str) -> Page uses nothing {
       and rehearsed == vote.hold(seated, order)
   }
 
+  // Looking ahead changes nothing at all, and starts from the year as it really is.
+  claim if commands.parse(line) returns :petitions | :calendar | :plan(_) {
+    identical(self, old self)
+  }
+
+  claim every lookahead.list_petitions(_, year, _) returned _ { year == @year }
+  claim every lookahead.show_plan(_, plan, _) returned _ {
+    commands.parse(line) returns :plan(dishes) and plan == plans.suppose(@year, dishes)
+  }
+
+  // A verdict is read once, after the petition's due lunch, with the numbers that settled it.
+  claim clerk.read_verdict.calls.size
+    == if @year.lunches != old @year.lunches and @year.lunches.size is 3 | 6 | 9 | 10 | 13 | 14 {
+      1
+    } else {
+      0
+    }
+
+  claim every clerk.read_verdict(_, petition, tally) returned _ {
+    petition.due == @year.lunches.size and @year.verdict(petition) == tally
+  }
+
   // Nobody who gets through the last vote leaves without the letter.
   claim if @has_ended() and @year.is_over() { letter.write called }
 
