@@ -32,3 +32,12 @@ test "$(grep -c '^Dear Wren,$' out)" = 1
 # The same orders give the same year.
 play_year > again
 cmp out again
+
+# A plan of half a million dishes is refused, and the longest that's allowed is shown in full.
+{
+  printf 'plan '
+  yes p | head -n 500000 | tr '\n' ' '
+  printf '\nplan p l p s b b n c n y s s p c\n'
+} | "$PROGRAM" > out
+grep -q 'That plan has 500000 dishes' out
+test "$(grep -c 'petition would be granted' out)" = 6
