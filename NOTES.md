@@ -59,7 +59,7 @@ None.
   would be within reach next. It gives away no order and no story.
 - A plan stops at the first dish that's off the menu or out of reach, says which, and names what's
   within reach there. One with no dishes, an unknown word, or more dishes than votes remain is
-  refused whole.
+  refused whole. As in an order, `barley soup` is one dish, even with a comma between the words.
 - There is no score. The letter lists the year's lunches and names the mender, and each family's
   part depends on whether it ends with up to 4 seats, up to 13, or more. Each adds a sentence on its
   petition, which holds however its seats ended. Granting all six earns a further postscript.

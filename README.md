@@ -3,7 +3,8 @@
 You chair the bacteria inside a six-year-old named Wren, through one year in 14 sittings. Six
 families rank the day's dishes, and vote on them in pairs, winner staying on. You only choose the
 order. Whatever wins is lunch, and whoever it feeds has more votes next time. Be careful with the
-noodles, and keep an eye on the very small family at the back.
+noodles, and keep an eye on the very small family at the back. Along the way, each family presents a
+petition, and one year can grant all six.
 
     stet build
     tmp/main
@@ -16,7 +17,12 @@ Press Enter to open each sitting, and then type a line:
 | `count` | see how each pair of dishes would go |
 | `try p l n` | see how an order would go, without holding the vote |
 | `why`, or `why motes` | hear the reasons behind the rankings |
+| `petitions` | see what each family asks for, by when, and how that stands |
+| `calendar` | see the lunches so far, and the menus and seasons to come |
+| `plan pears lentils pears` | see what those lunches would do, one for each coming vote |
 | `table`, `rules`, `help`, `quit` | see the rankings, the rules or this list, or leave |
+
+`petitions`, `calendar` and `plan` work between sittings too.
 
 The program reads and prints whole lines, so a game can be piped in. This one gets pears:
 
@@ -41,6 +47,16 @@ The program reads and prints whole lines, so a game can be piped in. This one ge
 - The mender is chosen once, by the seats after the 12th lunch: the Motes if there are 10 or more,
   and otherwise the largest other family, or the first listed in a tie. That Night is told then and
   only then, and is given that family and the real number of Motes.
+- A petition is granted exactly when its terms are met, by the seats and lunches after its due lunch
+  and before the next season. Its verdict is handed to the Clerk then and only then, and whether it
+  was granted never changes.
+- A petition that has been presented, and isn't settled, is found to be out of reach exactly when no
+  orders from here on would grant it. Otherwise it's found to be open.
+- Each step of a plan is a lunch that some order leads to, and any such order leaves the seats,
+  petitions and mender just as the plan supposed. A plan only stops short at a dish that's off the
+  menu or out of reach, and knows which. Of plans that name only dishes, just those with none, or
+  with more than there are votes left, are refused.
+- `petitions`, `calendar` and `plan` change nothing.
 - Going on from a recess opens the next sitting. Only quitting, or going on after the last vote,
   ends the game, and either always does. After the last vote, both write the letter.
 - The letter's bands only count a family as crowded if it has more seats than it began with, and as
@@ -53,7 +69,7 @@ The program reads and prints whole lines, so a game can be piped in. This one ge
 - They don't cover the loop that reads and prints. If the input can't be read or the output can't be
   written, the program stops with an error, and there's no letter.
 - They take the rankings, the first seats, the menus and the dates of the seasons as written, and
-  likewise which second family each dish feeds.
+  likewise which second family each dish feeds, and when each petition is presented.
 - They are about calls that return. That the program never crashes is only tested. Indexes, sums and
   `require` lines are checked as it runs, wherever the compiler couldn't prove them.
 
@@ -63,11 +79,19 @@ The program reads and prints whole lines, so a game can be piped in. This one ge
   printed Standing Orders. At every sitting they foresee each round, the count, the rehearsal, what
   the Clerk says is within reach, and each change of seats with its reason. They also check what
   That Night says, and the letter's lunches and mender.
+- What's printed about petitions and plans, including the progress and the deciding numbers, and
+  which seasons a plan shows. After each year, the careful player tries every order by pencil to
+  check each "open" and "out of reach". They then play it again, planning before and after each
+  sitting opens, and compare each plan with what happened.
+- That a petition is "to come" until its sitting opens, and what the calendar shows.
 - That each sitting has its own scene and speeches, and the story of the dish that won.
-- That each family's part of the letter goes by its seats.
+- That each family's part of the letter goes by its seats and its petition, and that the further
+  postscript takes all six.
 - The balance. The first day can go three ways, each dish can come to be the only one within reach,
   and the Motes need soup from before the earache to do the mending. How soon noodles take over
   (rule 5 in NOTES.md) is tested for every way that the house can be seated when their run begins.
+  One year grants all six petitions and has the Motes do the mending.
 
-That no food is shamed, and that the speeches agree with the rankings, was checked by reading.
+That no food is shamed, that nobody is reproached, that the speeches agree with the rankings and the
+petitions, and that each family's part of the letter agrees with itself, was checked by reading.
 A test only looks for a short list of unkind words.
