@@ -24,6 +24,9 @@ None.
 10. If I get the lunches that I planned, everything that the plan showed comes true. Looking ahead
     changes nothing.
 11. One year can grant all six petitions and have the Motes do the mending.
+12. If I try an order between sittings, and then give it at the coming vote, every round goes as it
+    did in the trial.
+13. Studying changes nothing. The rest of the year reads word for word as it would have without it.
 
 ## Other rules
 - Noodles give 6 seats to the Oodles alone, and cake gives 2 to all. Any other dish gives 4 to the
@@ -68,6 +71,13 @@ None.
   is always berries, and "soup" only joins on to "barley" if that's spelled out.
 - The words "and", "then", "the" and "vs" are ignored, and so are `.`, `;` and `>`.
 - Near misses such as `why?`, `bar soup` and `pln` are refused, at no cost.
-- Between sittings, only Enter (or `next`), `petitions`, `calendar`, `plan`, `help`, `rules` and
-  `quit` do anything.
+- Between sittings, every command works but an order, which is refused. `next` does what Enter does.
+- There, `table`, `count`, `try` and `why` are about the coming vote, and begin with a line that
+  gives its sitting's number and month. So does a `try` that's refused for not naming each dish
+  once, which calls the menu by its month. They give away no scene, speech or lunch story.
+- They use the seats that the vote will have, after any season. So that rule 4 holds, `table`,
+  `count` and `try` first say what that season will change, each time. The sitting still announces
+  it as it opens, and a plan shows it until then.
+- After the last vote, those four say that no votes are left.
+- A line with an unknown word, such as `why toast` or `try toast`, gets the same refusal at any time.
 - The end of the input counts as `quit`. After the last vote, that still brings the letter.
