@@ -5,16 +5,16 @@ import ./families { Family }
 pub type Command =
   | go_on
   | order(List<Dish>)
-  | rehearse(List<Dish>)
-  | count
-  | why(List<Family>)
-  | rankings
+  | study(Question)
   | petitions
   | calendar
   | plan(List<Dish>)
   | rules
   | help
   | quit
+
+// What the chair can ask about a vote without holding it.
+pub type Question = rehearse(List<Dish>) | count | why(List<Family>) | rankings
 
 pub type Unclear = not_a_dish | not_a_family | not_a_plan
 
@@ -26,11 +26,11 @@ pub fn parse(line: Str) -> Command {
   words = plain.split_in(separators).filter(word => not fillers.has(word))
   match words {
     [] | ["next"] => :go_on
-    ["try", ..] => :rehearse(parse_dishes(words[1..]))
-    ["count"] => :count
-    ["why"] => :why(Family.all)
-    ["why", name] => :why([parse_family(name)])
-    ["table"] => :rankings
+    ["try", ..] => :study(:rehearse(parse_dishes(words[1..])))
+    ["count"] => :study(:count)
+    ["why"] => :study(:why(Family.all))
+    ["why", name] => :study(:why([parse_family(name)]))
+    ["table"] => :study(:rankings)
     ["petitions"] => :petitions
     ["calendar"] => :calendar
     ["plan", ..] => :plan(parse_dishes(words[1..]) catch _ { fail Unclear.not_a_plan })

@@ -4,16 +4,16 @@ test parse {
   "Barley soup vs pear, then the cake." => :order([:soup, :pears, :cake])
   "barley b yoghurt"                    => :order([:soup, :berries, :yogurt])
   ""                                    => :go_on
-  "try c y"                             => :rehearse([:cake, :yogurt])
-  "count"                               => :count
-  "why the Motes"                       => :why([:motes])
+  "try c y"                             => :study(:rehearse([:cake, :yogurt]))
+  "count"                               => :study(:count)
+  "why the Motes"                       => :study(:why([:motes]))
   "petitions"                           => :petitions
   "Calendar"                            => :calendar
   "plan barley soup, soup then p p"     => :plan([:soup, :soup, :pears, :pears])
   "QUIT"                                => :quit
 }
 
-expect parse("why") == :why(Family.all)
+expect parse("why") == :study(:why(Family.all))
 expect parse("noodles pizza") fails :not_a_dish
 expect parse("plan n toast") fails :not_a_plan
 expect parse(each("pln n", "petition", "calendar?")) fails :not_a_dish
@@ -37,7 +37,8 @@ test "any beginning of a dish's name will do, in any case" {
 
 test "any beginning of a family's name will do" {
   family = each(Family.all)
-  expect parse("why {family.title.first_bytes(each(1..=family.title.size))}") == :why([family])
+  expect parse("why {family.title.first_bytes(each(1..=family.title.size))}")
+    == :study(:why([family]))
 }
 
 test "spaces and commas don't matter" {

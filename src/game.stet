@@ -1,6 +1,6 @@
 // The conversation with the player: a line comes in, and a page goes out.
 import ./clerk
-import ./commands { Unclear }
+import ./commands { Question, Unclear }
 import ./chamber { Change }
 import ./dishes { Dish }
 import ./families { Family }
@@ -73,7 +73,7 @@ pub fn Game.answer(edit self, line: Str) -> Page uses nothing {
 
   // A rehearsal is of the order that was typed, with the seats as they are.
   claim every clerk.read_rehearsal(_, seated, rehearsed) returned _ {
-    commands.parse(line) returns :rehearse(order)
+    commands.parse(line) returns :study(:rehearse(order))
       and order.size > 0
       and seated == @year.chamber
       and rehearsed == vote.hold(seated, order)
@@ -138,6 +138,12 @@ fn Game.obey(edit self, edit page: Page, line: Str) {
     :go_on => @go_on(edit page)
     _ if @stage is not :in_session => fail InRecess {}
     :order(order) => @hold_vote(edit page, order)
+    :study(question) => @study(edit page, question)
+  }
+}
+
+fn Game.study(self, edit page: Page, question: Question) {
+  match question {
     :rehearse(order) => clerk.read_rehearsal(edit page, @year.chamber, @year.rehearse(order))
     :count => clerk.read_pairs(edit page, @year)
     :why(families) => for family in families {
