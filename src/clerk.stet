@@ -27,6 +27,10 @@ pub fn open_sitting(edit page: Page, year: Year, event_changes: [Change]) {
   read_pending(edit page, year)
 }
 
+pub fn name_coming_sitting(edit page: Page, year: Year) {
+  page.paragraph("The Clerk turns ahead to sitting {dated(year.lunches.size + 1)}.")
+}
+
 fn read_speech(edit page: Page, family: Family, speech: Str) {
   page.labeled("  {family.title}:".pad_end(12), speech)
 }

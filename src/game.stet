@@ -21,7 +21,7 @@ type Stage = recess(List<Change>) | in_session | ended
 pub type Game { year: Year, stage: Stage }
   claim if @stage is :in_session { not @year.is_over() }
 
-type InRecess {}
+type OutOfTurn = in_recess | no_votes_left
 
 pub fn Game.new() -> Game { Game { year: Year.new(), stage: :recess([]) } }
 
@@ -115,9 +115,10 @@ pub fn Game.answer(edit self, line: Str) -> Page uses nothing {
   @obey(edit page, line) catch problem {
     page.paragraph(match problem {
       Unclear(unclear) => explain_unclear(unclear)
-      BadOrder(bad) => "Point of order: {explain_bad_order(bad)}."
+      BadOrder(bad) => "Point of order: {explain_bad_order(bad, @day_of_vote())}."
       BadPlan(bad) => explain_bad_plan(bad)
-      InRecess(_) => "The house isn't sitting just now."
+      OutOfTurn(:in_recess) => "The house isn't sitting just now."
+      OutOfTurn(:no_votes_left) => "There are no votes left to study."
     })
   }
 
@@ -136,13 +137,17 @@ fn Game.obey(edit self, edit page: Page, line: Str) {
     :quit if @year.is_over() => @go_on(edit page)  // Nobody who got this far misses the letter.
     :quit => @adjourn(edit page)
     :go_on => @go_on(edit page)
-    _ if @stage is not :in_session => fail InRecess {}
+    :order(_) if @stage is not :in_session => fail OutOfTurn.in_recess
     :order(order) => @hold_vote(edit page, order)
     :study(question) => @study(edit page, question)
   }
 }
 
+// Answers a question about the next vote, whether or not its sitting has opened.
 fn Game.study(self, edit page: Page, question: Question) {
+  if @year.is_over() { fail OutOfTurn.no_votes_left }
+  if @stage is :recess(_) { clerk.name_coming_sitting(edit page, @year) }
+
   match question {
     :rehearse(order) => clerk.read_rehearsal(edit page, @year.chamber, @year.rehearse(order))
     :count => clerk.read_pairs(edit page, @year)
@@ -151,6 +156,10 @@ fn Game.study(self, edit page: Page, question: Question) {
     }
     :rankings => clerk.read_rankings(edit page, @year)
   }
+}
+
+fn Game.day_of_vote(self) -> Text {
+  if @stage is :in_session { "today" } else { @year.sitting().month() }
 }
 
 fn Game.sittings_opened(self) -> Int {
@@ -208,9 +217,9 @@ fn explain_unclear(unclear: Unclear) -> Text {
   }
 }
 
-fn explain_bad_order(bad: BadOrder) -> Text {
+fn explain_bad_order(bad: BadOrder, day: Str) -> Text {
   match bad {
-    :not_on_menu(dish) => "today's menu has no {dish.title}"
+    :not_on_menu(dish) => "{day}'s menu has no {dish.title}"
     :repeated(dish) => "you have named {dish.name} more than once"
     :left_out(dishes) => "you have left out {clerk.names(dishes)}"
   }

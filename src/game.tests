@@ -36,12 +36,11 @@ test "no vote is held before its rankings have been shown" {
   expect game == Game.new()
 }
 
-test "between sittings, the other commands do nothing" {
+test "between sittings, an order is refused" {
   var game = first_sitting()
   _ = game.answer("n p l")
   recess = copy game
-  line = each("count", "table", "why", "why motes", "try s n l y", "s n l y")
-  expect game.answer(line).lines[1] == "The house isn't sitting just now."
+  expect game.answer("s n l y").lines[1] == "The house isn't sitting just now."
   expect game == recess
 }
 
@@ -273,4 +272,120 @@ test "help lists the ways to look ahead" {
   var game = Game.new()
   command = each("petitions", "calendar", "plan")
   expect game.answer("help").lines.any(line => line.starts_with("  {command} "))
+}
+
+// What's printed in a recess, between the line that names the coming sitting and the prompt.
+fn Game.studied(edit self, line: Str, sitting: Str) -> List<Text> {
+  before = copy self
+  lines = @answer(line).lines
+  expect self == before
+  expect lines[..3] == ["", "The Clerk turns ahead to sitting {sitting}.", ""]
+  expect lines.last_items(2) == ["", "Press Enter to go on."]
+  copy lines[3..lines.size - 2]
+}
+
+test "the first vote can be studied before its sitting opens" {
+  var game = Game.new(), unstudied = Game.new()
+  expect game.studied("table", "1 (March)") == [
+    "  Family  Seats  Ranking, best first (+ seats gained if that dish wins)",
+    "  Oodles      9  noodles+6 > lentils+2 > pears",
+    "  Pippins    13  pears+4   > noodles   > lentils",
+    "  Rumbles    13  lentils+4 > pears+2   > noodles",
+    "  Dollops     5  noodles   > lentils   > pears",
+    "  Brambles    8  noodles   > lentils   > pears",
+    "  Motes       3  noodles   > lentils   > pears",
+    "",
+    "The Clerk murmurs that they could be led to noodles, pears or lentils.",
+  ]
+  expect game.studied("count", "1 (March)") == [
+    "The Clerk counts heads, or what pass for them.",
+    "  noodles would beat lentils  38 to 13",
+    "  pears   would beat noodles  26 to 25",
+    "  lentils would beat pears    38 to 13",
+  ]
+  expect game.reply("petitions").contains("Rumbles 18 seats or more: to come")
+  expect game.answer("").lines == unstudied.answer("").lines
+}
+
+test "an order that's tried between sittings has the same rounds at the vote" {
+  var game = game_after([:pears])
+  expect game.studied("table", "2 (April)")[1..] == [
+    "  Oodles      8  noodles+6 > lentils+2 > soup      > yogurt",
+    "  Pippins    17  soup+2    > yogurt    > noodles   > lentils",
+    "  Rumbles    15  lentils+4 > soup      > yogurt    > noodles",
+    "  Dollops     4  yogurt+4  > noodles   > lentils   > soup",
+    "  Brambles    7  yogurt+2  > soup      > noodles   > lentils",
+    "  Motes       2  soup+4    > noodles   > lentils   > yogurt",
+    "",
+    "The Clerk murmurs that they could be led to soup, noodles, lentils or yogurt.",
+  ]
+
+  trial = game.studied("try s y l n", "2 (April)")
+  expect trial == [
+    "Round 1: soup wins.",
+    "  soup     42  Oodles 8, Pippins 17, Rumbles 15, Motes 2",
+    "  yogurt   11  Dollops 4, Brambles 7",
+    "Round 2: lentils win.",
+    "  soup     26  Pippins 17, Brambles 7, Motes 2",
+    "  lentils  27  Oodles 8, Rumbles 15, Dollops 4",
+    "Round 3: noodles win.",
+    "  lentils  15  Rumbles 15",
+    "  noodles  38  Oodles 8, Pippins 17, Dollops 4, Brambles 7, Motes 2",
+    "",
+    "So it would be noodles. The Clerk rubs it out again.",
+  ]
+
+  _ = game.answer("")
+  expect game.answer("s y l n").lines[1..11] == trial[..10]
+  expect game.year.lunches == [:pears, :noodles]
+}
+
+test "between sittings, why gives the reasons for the coming dishes and nothing else" {
+  var game = game_after([:pears])
+  expect game.studied("why motes", "2 (April)") == [
+    "The Motes. They do the mending, and would rather you didn't look.",
+    "  1. soup     (the barley has a sort of thread in it. it's what we darn with.)",
+    "  2. noodles  (they sometimes come in broth. it's nice to be reminded.)",
+    "  3. lentils  (they're small too.)",
+    "  4. yogurt   (it's full of new people.)",
+  ]
+  expect game.answer("why toast").lines[1] == first_reply("why toast")
+}
+
+test "between sittings, a bad trial is refused, and the menu is called by its month" {
+  var game = game_after([:pears])
+  (line, reason) = each(
+    ("try s n", "you have left out lentils and yogurt"),
+    ("try p n l y", "April's menu has no pears"),
+    ("try s s n l y", "you have named soup more than once"),
+    ("try", "you have left out soup, noodles, lentils and yogurt"),
+  )
+  expect game.studied(line, "2 (April)") == ["Point of order: {reason}."]
+  expect game.reply("s y l n") == "The house isn't sitting just now. Press Enter to go on."
+  expect game.reply("calendar").count(" had ") == 1
+}
+
+test "studying shows when every order would end in the same dish" {
+  var game = game_after(spelled("n n n"))
+  rankings = game.studied("table", "4 (June)")
+  expect rankings[1..7].map(row => row[12..15].trim()).join(" ") == "27 8 8 2 5 1"
+  expect rankings.last() == "The Clerk sighs. With these seats, every order ends in berries."
+
+  trial = game.studied("try b s p l", "4 (June)")
+  for index, (ayes, noes) in [(32, 19), (32, 19), (40, 11)] {
+    expect trial[3 * index] == "Round {index + 1}: berries win."
+    expect trial[3 * index + 1][10..13] == " {ayes}" and trial[3 * index + 2][10..13] == " {noes}"
+  }
+}
+
+test "after the last vote there's nothing to study, and Enter still brings the same letter" {
+  var game = game_after(all_six)
+  var unstudied = copy game
+  for line in ["table", "count", "why", "why motes", "try s n p l c", "try", "try y"] {
+    expect game.reply(line) == "There are no votes left to study. Press Enter to go on."
+  }
+
+  expect game.reply("s n p l c") == "The house isn't sitting just now. Press Enter to go on."
+  written = game.answer("").lines
+  expect written.has("Dear Wren,") and written == unstudied.answer("").lines
 }

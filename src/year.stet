@@ -112,7 +112,7 @@ fn check_order(menu: [Dish], order: [Dish]) {
   if not missing.is_empty() { fail BadOrder.left_out(missing) }
 }
 
-// Returns how today's vote would go.
+// Returns how the next vote would go.
 pub fn Year.rehearse(self, order: [Dish]) -> Vote {
   require not @is_over()
 
