@@ -31,6 +31,11 @@ pub fn name_coming_sitting(edit page: Page, year: Year) {
   page.paragraph("The Clerk turns ahead to sitting {dated(year.lunches.size + 1)}.")
 }
 
+pub fn foretell_season(edit page: Page, season: Cause, changes: [Change]) {
+  page.paragraph("The season will change the seats before that vote. The Clerk allows for it:")
+  read_changes(edit page, season, changes)
+}
+
 fn read_speech(edit page: Page, family: Family, speech: Str) {
   page.labeled("  {family.title}:".pad_end(12), speech)
 }

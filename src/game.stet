@@ -149,12 +149,29 @@ fn Game.study(self, edit page: Page, question: Question) {
   if @stage is :recess(_) { clerk.name_coming_sitting(edit page, @year) }
 
   match question {
-    :rehearse(order) => clerk.read_rehearsal(edit page, @year.chamber, @year.rehearse(order))
-    :count => clerk.read_pairs(edit page, @year)
+    :rehearse(order) => {
+      rehearsed = @year.rehearse(order)
+      @explain_seats(edit page)
+      clerk.read_rehearsal(edit page, @year.chamber, rehearsed)
+    }
+    :count => {
+      @explain_seats(edit page)
+      clerk.read_pairs(edit page, @year)
+    }
     :why(families) => for family in families {
       reasons.give_reasons(edit page, family, @year.sitting().menu())
     }
-    :rankings => clerk.read_rankings(edit page, @year)
+    :rankings => {
+      @explain_seats(edit page)
+      clerk.read_rankings(edit page, @year)
+    }
+  }
+}
+
+// In a recess, the seats already include the coming season, which the player hasn't been told of.
+fn Game.explain_seats(self, edit page: Page) {
+  if @stage is :recess(event_changes) and @year.sitting().event is some(season) {
+    clerk.foretell_season(edit page, season, event_changes)
   }
 }
 

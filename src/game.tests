@@ -389,3 +389,30 @@ test "after the last vote there's nothing to study, and Enter still brings the s
   written = game.answer("").lines
   expect written.has("Dear Wren,") and written == unstudied.answer("").lines
 }
+
+test "a coming season is explained before any number that depends on it" {
+  var game = game_after(all_six[..10])
+  line = each("table", "count", "try s n p y")
+  studied = game.studied(line, "11 (January)")
+  expect studied[..9] == [
+    "The season will change the seats before that vote. The Clerk allows for it:",
+    "",
+    "  Oodles     25 -> 13  halved by the medicine",
+    "  Pippins    13 ->  7  halved by the medicine",
+    "  Rumbles    11 ->  6  halved by the medicine",
+    "  Dollops     7 ->  4  halved by the medicine",
+    "  Brambles   19 -> 10  halved by the medicine",
+    "  Motes       3 ->  2  halved by the medicine",
+    "",
+  ]
+
+  expect game.reply("").contains("Dollops 7 -> 4 halved by the medicine")
+  in_sitting = game.answer(line).lines
+  expect studied[9..] == in_sitting[1..in_sitting.size - 2]
+}
+
+test "an answer that shows no seats leaves the season out" {
+  var game = game_after(all_six[..10])
+  expect game.studied("why motes", "11 (January)")[0].starts_with("The Motes.")
+  expect game.studied("try c", "11 (January)") == ["Point of order: January's menu has no cake."]
+}
