@@ -22,7 +22,8 @@ Press Enter to open each sitting, and then type a line:
 | `plan pears lentils pears` | see what those lunches would do, one for each coming vote |
 | `table`, `rules`, `help`, `quit` | see the rankings, the rules or this list, or leave |
 
-`petitions`, `calendar` and `plan` work between sittings too.
+Everything but holding the vote works between sittings too. There, `table`, `count`, `try` and `why`
+are about the coming vote, and allow for any season that comes before it.
 
 The program reads and prints whole lines, so a game can be piped in. This one gets pears:
 

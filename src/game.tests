@@ -416,3 +416,10 @@ test "an answer that shows no seats leaves the season out" {
   expect game.studied("why motes", "11 (January)")[0].starts_with("The Motes.")
   expect game.studied("try c", "11 (January)") == ["Point of order: January's menu has no cake."]
 }
+
+test "the welcome and help say what works between sittings" {
+  var game = Game.new()
+  said = unwrapped(each(game.welcome().lines, game.answer("help").lines).join(" "))
+  expect said.contains("Between sittings, you can do all of this except hold the vote.")
+  expect said.contains("Study the coming vote with table, count, try and why")
+}

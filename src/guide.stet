@@ -24,7 +24,10 @@ pub fn welcome(edit page: Page) {
 pub fn help(edit page: Page) {
   page.gap()
   for (example, meaning) in commands { page.labeled("  {example}".pad_end(25), meaning) }
-  page.paragraph("Between sittings, you can still look ahead with petitions, calendar and plan.")
+  page.paragraph("""
+    Between sittings, you can do all of this except hold the vote. Study the coming vote with table,
+    count, try and why, or look further ahead with petitions, calendar and plan.
+    """)
 }
 
 const commands: List<(Text, Text)> = [
