@@ -420,6 +420,43 @@ fn check_plans(days: [Day], mender: Str) {
   }
 }
 
+// Plays the same year again, and studies each vote before its sitting opens. An answer has to name
+// the sitting, account for any seats that have changed since lunch, and then say just what it does
+// in the sitting. Everything else has to read as it did the first time.
+fn check_study(rules: Rules, days: [Day], letter: [Text]) {
+  var game = Game.new()
+  for held, day in days {
+    trial = "try {day.order.join(" ")}"
+    questions = [trial, "why", "table", "why {day.benches[held % 6].family}", "count", trial]
+    answers = questions.map(question => reply(edit game, question))
+    expect reply(edit game, "") == day.opening
+
+    by_season = if season_at(held + 1) is some(season) {
+      days[held - 1].after_lunch.filter_map(bench => bench.in_season(rules, season))
+    } else {
+      List<Change>()
+    }
+
+    for index, question in questions {
+      answer = answers[index]
+      foreseen = if question.starts_with("why") { List<Change>() } else { by_season }
+      body = if foreseen.is_empty() { 2 } else { 5 + foreseen.size }
+      in_sitting = reply(edit game, question)
+      prompt = in_sitting.find_last_where(line => line == "") else panic("no prompt")
+
+      expect answer[..2] == ["", "The Clerk turns ahead to sitting {held + 1} ({month(day)})."]
+      expect read_changes(answer[..body]) == foreseen
+      expect answer[body..] == in_sitting[..prompt] + ["", "Press Enter to go on."]
+    }
+
+    expect check_rounds(answers[0], day.benches, day.order) == day.lunch
+    expect reply(edit game, day.order.join(" ")) == day.outcome
+  }
+
+  expect reply(edit game, "table")[1] == "There are no votes left to study."
+  expect reply(edit game, "") == letter
+}
+
 // `choose` gives the order for each sitting, from its number and its rankings.
 fn play_year(choose: fn(Int, [Bench]) -> List<Text>) {
   var days = List<Day>()
@@ -455,7 +492,8 @@ fn play_year(choose: fn(Int, [Bench]) -> List<Text>) {
     if sitting == 12 { mender = check_night(outcome, benches, rules) }
   }
 
-  check_letter(reply(edit game, ""), lunches, mender)
+  letter = reply(edit game, "")
+  check_letter(letter, lunches, mender)
   expect game.has_ended()
 
   for sitting in 1..=14 {
@@ -464,6 +502,7 @@ fn play_year(choose: fn(Int, [Bench]) -> List<Text>) {
   }
 
   check_plans(days, mender)
+  check_study(rules, days, letter)
 }
 
 test "a careful player foresees every number in the year" (picks: [[u8; 5]; 14]) {
