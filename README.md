@@ -57,7 +57,12 @@ The program reads and prints whole lines, so a game can be piped in. This one ge
   petitions and mender just as the plan supposed. A plan only stops short at a dish that's off the
   menu or out of reach, and knows which. Of plans that name only dishes, just those with none, or
   with more than there are votes left, are refused.
-- `petitions`, `calendar` and `plan` change nothing.
+- Studying (`table`, `count`, `try` and `why`) and looking ahead (`petitions`, `calendar` and `plan`)
+  change nothing, and open no sitting. Nor does an order that's given between sittings.
+- In a sitting or before it, an order can be tried exactly when it names each of that vote's dishes
+  once. If it's then given at the vote, every round goes as it did in the trial.
+- Before a sitting that has a season, the Clerk is handed that season's changes with each `table`,
+  `count` and accepted `try`.
 - Going on from a recess opens the next sitting. Only quitting, or going on after the last vote,
   ends the game, and either always does. After the last vote, both write the letter.
 - The letter's bands only count a family as crowded if it has more seats than it began with, and as
@@ -84,6 +89,10 @@ The program reads and prints whole lines, so a game can be piped in. This one ge
   which seasons a plan shows. After each year, the careful player tries every order by pencil to
   check each "open" and "out of reach". They then play it again, planning before and after each
   sitting opens, and compare each plan with what happened.
+- What's printed when you study between sittings. The careful player plays each year once more,
+  studying every vote. Each answer has to name the sitting, account for any season, and then say
+  just what it says in the sitting, and the rest of the year has to read as it did. That the four
+  say when no votes are left is only tested too.
 - That a petition is "to come" until its sitting opens, and what the calendar shows.
 - That each sitting has its own scene and speeches, and the story of the dish that won.
 - That each family's part of the letter goes by its seats and its petition, and that the further

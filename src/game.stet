@@ -79,11 +79,36 @@ pub fn Game.answer(edit self, line: Str) -> Page uses nothing {
       and rehearsed == vote.hold(seated, order)
   }
 
-  // Looking ahead changes nothing at all, and starts from the year as it really is.
-  claim if commands.parse(line) returns :petitions | :calendar | :plan(_) {
+  // In a sitting or before it, an order can be tried exactly when it could be given at that vote.
+  claim clerk.read_rehearsal.calls.size
+    == if commands.parse(line) returns :study(:rehearse(order))
+        and not @year.is_over()
+        and is_whole_order(@year.sitting().menu(), order) {
+          1
+        } else {
+          0
+        }
+
+  // The vote is counted just as a rehearsal is. Only a vote changes the year, so a trial comes true
+  // whatever is typed in between.
+  claim every clerk.read_outcome(_, _, outcome) returned _ {
+    commands.parse(line) returns :order(order)
+      and order.size > 0
+      and outcome.vote == vote.hold(old @year.chamber, order)
+  }
+
+  // An order between sittings does nothing, so no vote is held by accident.
+  claim if commands.parse(line) returns :order(_) and old @stage is :recess(_) {
     identical(self, old self)
   }
 
+  // Studying and looking ahead change nothing at all, and start from the year as it really is.
+  claim if commands.parse(line) returns :study(_) | :petitions | :calendar | :plan(_) {
+    identical(self, old self) and clerk.open_sitting never called
+  }
+
+  claim every clerk.read_rankings(_, year) returned _ { year == @year }
+  claim every clerk.read_pairs(_, year) returned _ { year == @year }
   claim every lookahead.list_petitions(_, year, _) returned _ { year == @year }
   claim every lookahead.show_plan(_, plan, _) returned _ {
     commands.parse(line) returns :plan(dishes) and plan == plans.suppose(@year, dishes)
@@ -145,6 +170,17 @@ fn Game.obey(edit self, edit page: Page, line: Str) {
 
 // Answers a question about the next vote, whether or not its sitting has opened.
 fn Game.study(self, edit page: Page, question: Question) {
+  // Between sittings, an answer that shows seats or votes says how a coming season changes them.
+  spec shows_numbers = question is not :why(_)
+  spec awaits_season =
+    @stage is :recess(_) and not @year.is_over() and @year.sitting().event is not none
+
+  claim clerk.foretell_season.calls.size
+    == if succeeds and shows_numbers and awaits_season { 1 } else { 0 }
+  claim every clerk.foretell_season(_, season, changes) returned _ {
+    awaits_season and @year.sitting().event == season and @stage == :recess(changes)
+  }
+
   if @year.is_over() { fail OutOfTurn.no_votes_left }
   if @stage is :recess(_) { clerk.name_coming_sitting(edit page, @year) }
 
