@@ -41,3 +41,19 @@ cmp out again
 } | "$PROGRAM" > out
 grep -q 'That plan has 500000 dishes' out
 test "$(grep -c 'petition would be granted' out)" = 6
+
+# Before the first sitting, a trial of half a million dishes is refused. However often the vote is
+# studied, the sitting then reads as it would have.
+{
+  printf 'try '
+  yes p | head -n 500000 | tr '\n' ' '
+  echo
+  yes "$(printf 'table\ncount\nwhy\ntry n l p')" | head -n 4000
+  printf '\nn l p\n'
+} | "$PROGRAM" > out
+grep -q 'named pears more than once' out
+test "$(grep -c '^The Clerk turns ahead to sitting 1 (March)\.$' out)" = 4001
+sed -n '/^== March/,$p' out > studied
+printf '\nn l p\n' | "$PROGRAM" | sed -n '/^== March/,$p' > unstudied
+grep -q 'hankering for pears' studied
+cmp studied unstudied
