@@ -79,5 +79,6 @@ None.
   `count` and `try` first say what that season will change, each time. The sitting still announces
   it as it opens, and a plan shows it until then.
 - After the last vote, those four say that no votes are left.
-- A line with an unknown word, such as `why toast` or `try toast`, gets the same refusal at any time.
+- A line with an unknown word, such as `why toast` or `try toast`, gets the same refusal at any
+  time, even after the last vote. It doesn't name a sitting.
 - The end of the input counts as `quit`. After the last vote, that still brings the letter.

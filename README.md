@@ -57,8 +57,8 @@ The program reads and prints whole lines, so a game can be piped in. This one ge
   petitions and mender just as the plan supposed. A plan only stops short at a dish that's off the
   menu or out of reach, and knows which. Of plans that name only dishes, just those with none, or
   with more than there are votes left, are refused.
-- Studying (`table`, `count`, `try` and `why`) and looking ahead (`petitions`, `calendar` and `plan`)
-  change nothing, and open no sitting. Nor does an order that's given between sittings.
+- Studying (`table`, `count`, `try` and `why`) and looking ahead (`petitions`, `calendar` and
+  `plan`) change nothing, and open no sitting. Nor does an order that's given between sittings.
 - In a sitting or before it, an order can be tried exactly when it names each of that vote's dishes
   once. If it's then given at the vote, every round goes as it did in the trial.
 - Before a sitting that has a season, the Clerk is handed that season's changes with each `table`,
