@@ -31,9 +31,12 @@ The program reads and prints whole lines, so a game can be piped in. This one ge
 
 ## How it's checked
 
+The Clerk is the character who reads out the numbers. "That Night" is the scene after the 12th
+lunch, in which one family, the mender, helps Wren to get better.
+
 **Proved**
 - In each round, every seat is counted once, for the dish that its family ranks higher. Dishes meet
-  in the order given, a tie keeps the earlier one, and the last winner is lunch. A rehearsal is
+  in the order given, a tie keeps the earlier one, and the last winner is lunch. A `try` is
   counted in the same way.
 - During a sitting, an order is accepted exactly when it names each of the day's dishes once. No
   other line changes the seats, the lunches or the mender.
@@ -46,8 +49,8 @@ The program reads and prints whole lines, so a game can be piped in. This one ge
   every order that has noodles in it ends in noodles. Noodles never add a seat to a family that
   would vote against them.
 - The mender is chosen once, by the seats after the 12th lunch: the Motes if there are 10 or more,
-  and otherwise the largest other family, or the first listed in a tie. That Night is told then and
-  only then, and is given that family and the real number of Motes.
+  and otherwise the largest other family, or the first listed in a tie. "That Night" is told then
+  and only then, and is handed that family and the real number of Motes.
 - A petition is granted exactly when its terms are met, by the seats and lunches after its due lunch
   and before the next season. Its verdict is handed to the Clerk then and only then, and whether it
   was granted never changes.
@@ -55,36 +58,39 @@ The program reads and prints whole lines, so a game can be piped in. This one ge
   orders from here on would grant it. Otherwise it's found to be open.
 - Each step of a plan is a lunch that some order leads to, and any such order leaves the seats,
   petitions and mender just as the plan supposed. A plan only stops short at a dish that's off the
-  menu or out of reach, and knows which. Of plans that name only dishes, just those with none, or
-  with more than there are votes left, are refused.
+  menu or out of reach, and knows which. A plan counts as too short or too long exactly when it has
+  no dishes, or more than there are votes left.
 - Studying (`table`, `count`, `try` and `why`) and looking ahead (`petitions`, `calendar` and
   `plan`) change nothing, and open no sitting. Nor does an order that's given between sittings.
 - In a sitting or before it, an order can be tried exactly when it names each of that vote's dishes
   once. If it's then given at the vote, every round goes as it did in the trial.
-- Before a sitting that has a season, the Clerk is handed that season's changes with each `table`,
-  `count` and accepted `try`.
-- Going on from a recess opens the next sitting. Only quitting, or going on after the last vote,
-  ends the game, and either always does. After the last vote, both write the letter.
-- The letter's bands only count a family as crowded if it has more seats than it began with, and as
-  few if it has fewer, the Motes apart.
+- Before a sitting that has a season, `table`, `count` and `try` warn of what it will change. It's
+  proved that the warning is handed the real changes. That each of the three gives it is only
+  tested.
+- Between sittings, Enter opens the next one. Only quitting, or Enter after the last vote, ends the
+  game, and either always does. After the last vote, both bring the letter.
+- The letter has words for a family that ends with many seats, and for one that ends with few.
+  "Many" is always more than it began with. "Few" is always fewer, except for the Motes.
 - The program draws no random numbers, and its answer to a line reads no clock, file or setting.
 
 **Where the proofs stop**
 - They start from the command that a line was read as, and end at the numbers and names that are
   handed over to be printed.
+- They don't say that `table`, `count`, `why`, `petitions`, `calendar` or `plan` gets its answer.
+  That these work, both in a sitting and between sittings, is only tested.
 - They don't cover the loop that reads and prints. If the input can't be read or the output can't be
   written, the program stops with an error, and there's no letter.
 - They take the rankings, the first seats, the menus and the dates of the seasons as written, and
   likewise which second family each dish feeds, and when each petition is presented.
-- They are about calls that return. That the program never crashes is only tested. Indexes, sums and
+- They assume that the program doesn't crash or hang, which is only tested. Indexes, sums and
   `require` lines are checked as it runs, wherever the compiler couldn't prove them.
 
 **Only tested**
 - Reading what you type, and all that's printed. A careful player (src/careful_player.tests) plays
   random years, and a year for each dish, from the screen alone. They take their numbers from the
-  printed Standing Orders. At every sitting they foresee each round, the count, the rehearsal, what
+  printed `rules`. At every sitting they foresee each round, the answers to `count` and `try`, what
   the Clerk says is within reach, and each change of seats with its reason. They also check what
-  That Night says, and the letter's lunches and mender.
+  "That Night" says, and the letter's lunches and mender.
 - What's printed about petitions and plans, including the progress and the deciding numbers, and
   which seasons a plan shows. After each year, the careful player tries every order by pencil to
   check each "open" and "out of reach". They then play it again, planning before and after each
@@ -93,7 +99,7 @@ The program reads and prints whole lines, so a game can be piped in. This one ge
   studying every vote. Each answer has to name the sitting, account for any season, and then say
   just what it says in the sitting, and the rest of the year has to read as it did. That the four
   say when no votes are left is only tested too.
-- That a petition is "to come" until its sitting opens, and what the calendar shows.
+- That a petition is "to come" until its sitting opens and no longer, and what the calendar shows.
 - That each sitting has its own scene and speeches, and the story of the dish that won.
 - That each family's part of the letter goes by its seats and its petition, and that the further
   postscript takes all six.
