@@ -29,3 +29,34 @@
   `count` refused between sittings, and `table` leave out the coming season. Every claim of
   `Game.answer` and `Game.study` was still proved. The program does these things correctly, and its
   tests cover them, but README.md called two of them proved.
+
+## 2027-01-06, at 7e08bfc: one small bug
+
+**Bug: a plan takes `bar soup` as two lunches, where it should be refused**
+- Input: `plan lentils bar soup lentils`, as the first line of a game.
+- Right answer: a refusal. NOTES.md says that near misses such as `bar soup` are refused. The owner
+  confirmed that in the ticket on petitions (728759d): "near misses stay refused", and a plan's
+  dishes "are spelled as in an order". In a `try`, it is refused.
+- What it did: it planned four lunches, with soup in both April and May, and said "The Rumbles'
+  petition would be missed, with 13 seats." For the three lunches that were meant,
+  `plan lentils barley soup lentils` says "granted, with 19 seats". `barle soup` and `ba s` are
+  doubled too. There's no warning, but the extra row is on the screen, and the year isn't changed.
+
+**What I tried**
+- The rare years that random play may miss. I searched every state that a year can reach in a
+  separate model, and played 1,359 years on the built program. Between them they have, at each
+  sitting, every possible lunch, tied pair, set of dishes within reach, and number of seats for each
+  family. They also have every margin for the Pippins' petition, and every mender with every number
+  of Motes. The seats after lunch, what's within reach, each "open" and "out of reach", the verdicts
+  and the mender all agreed with the model. No year took as much as 0.1 s.
+- The 33 different family parts that those years' letters had, each read with its sentence on the
+  petition. None contradicts itself.
+- The rules in the earlier tickets, against the code, and the rules on spelling where they meet
+  `plan`, in which a dish may repeat. That's where the bug is.
+- A terminal that's sent a resize, stopped and resumed, left idle for two minutes, sent an arrow
+  key, interrupted or hung up. Also input that's non-blocking, closed, in UTF-16 or without a last
+  newline, and a reader that stalls for 40 s. None lost a line, hung or panicked.
+
+**For the owner to decide**
+- The opposite slip follows from NOTES.md as written. Since "then" is ignored, `plan pears barley
+  then soup` is two lunches and not three, so any later dishes would move up a sitting.
