@@ -423,3 +423,53 @@ test "the welcome and help say what works between sittings" {
   expect said.contains("Between sittings, you can do all of this except hold the vote.")
   expect said.contains("Study the coming vote with table, count, try and why")
 }
+
+// The seats in each row of a plan that's typed before the first sitting, and then its verdicts.
+fn first_plan(line: Str) -> List<Text> {
+  var game = Game.new()
+  game.answer(line).lines.filter_map(printed => {
+    words = printed.words().list()
+    if printed.contains("' petition would be") { return unwrapped(printed) }
+    _ = try words.last()?.to_int()
+    words.last_items(6).join(" ")
+  })
+}
+
+test "a plan that has a shortened barley beside soup is refused whole" {
+  var game = Game.new()
+  line = each(
+    "plan lentils bar soup lentils",
+    "plan lentils barle soup",
+    "plan lentils ba s",
+    "plan lentils Bar, Soup",
+    "plan lentils bar. soup",
+    "plan soup bar soup",
+  )
+  expect game.reply(line) == unwrapped("""
+    The Clerk can't tell if that's one soup or two. For one lunch of soup, write barley soup in
+    full, or just soup. Press Enter to go on.
+    """)
+  expect game == Game.new()
+}
+
+test "barley and soup side by side are one lunch, and so is either by itself" {
+  line = each(
+    "plan lentils barley soup lentils",
+    "plan lentils barley, soup, lentils",
+    "plan lentils barley s lentils",
+    "plan lentils bar lentils",
+  )
+  expect first_plan(line) == [
+    "11 11 17 4 7 2",
+    "9 13 15 3 6 6",
+    "11 11 19 2 5 5",
+    "The Rumbles' petition would be granted, with 19 seats.",
+  ]
+}
+
+test "b beside soup is berries, and then soup" {
+  var game = Game.new()
+  expect first_plan("plan pears b soup") == ["8 17 15 4 7 2"]
+  expect game.reply("plan pears b soup")
+    .contains("The plan stops at sitting 2 (April), where berries would be off the menu.")
+}
