@@ -473,3 +473,48 @@ test "b beside soup is berries, and then soup" {
   expect game.reply("plan pears b soup")
     .contains("The plan stops at sitting 2 (April), where berries would be off the menu.")
 }
+
+test "barley and soup that are kept apart are a lunch each" {
+  line = each(
+    "plan pears barley then soup",
+    "plan pears barley and soup",
+    "plan pears > barley > soup",
+    "plan pears;barley;soup",
+    "plan pears bar then s",
+    "plan pears barley soup soup",
+  )
+  expect first_plan(line) == [
+    "8 17 15 4 7 2",
+    "7 19 13 3 6 6",
+    "6 21 11 2 5 10",
+    "The Rumbles' petition would be missed, with 11 seats.",
+  ]
+}
+
+test "barley then soup plans the two soups that the Motes need in January" {
+  var game = game_after(spelled("p l p s b b n c n y"))
+  expect game.reply("plan barley then soup").contains(unwrapped("""
+    11 January medicine 13 7 6 4 10 2
+    11 January soup 11 9 5 3 8 6
+    12 Late January soup 9 11 4 2 7 10
+    The Motes would do the mending.
+    """))
+}
+
+test "an order or a trial names soup once only if barley and soup are side by side" {
+  var game = game_after([:pears])
+  _ = game.answer("")
+  before = copy game
+  verb = each("", "try ")
+  expect game.reply("{verb}barley then soup n l y")
+    .starts_with("Point of order: you have named soup more than once.")
+  expect game.reply("{verb}bar soup n l y").contains("For one lunch of soup, write barley soup")
+  expect game == before
+
+  expect game.reply("barley soup then n then l then y").contains(unwrapped("""
+    Round 3: yogurt wins.
+    lentils 25 Oodles 8, Rumbles 15, Motes 2
+    yogurt 28 Pippins 17, Dollops 4, Brambles 7
+    """))
+  expect game.year.lunches == [:pears, :yogurt]
+}
