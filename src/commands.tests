@@ -45,3 +45,70 @@ test "spaces and commas don't matter" {
   gap = each(" ", "  ", ",", ", ", "\t")
   expect parse(["pears", "barley", "soup", "cake"].join(gap)) == :order([:pears, :soup, :cake])
 }
+
+// What a player may put between two words. Only the first kind leaves them side by side.
+const close_gaps: List<Text> = [" ", ",", ".", ", ", ". ", "\t", " ,.  "]
+
+const wide_gaps: List<Text> = [
+  " then ", " and ", " the ", " vs ", ";", ">", "; ", " > ", ", and then ", ".then,", ",;.",
+]
+
+// How a player names one lunch. The numbers choose the gaps, and how much of a word is typed.
+type Naming = by_name(Dish, u8) | as_soup(u8) | as_barley(u8) | as_barley_soup(gap: u8, u8)
+data Lunch { gap: u8, naming: Naming }
+
+const barleys: List<Text> = ["barley", "barle", "barl", "bar", "ba"]
+
+fn pick(choices: [Text], number: u8) -> Str { choices[Int(number) % choices.size] }
+
+fn beginning(word: Str, number: u8) -> Str { word.first_bytes(1 + Int(number) % word.size) }
+
+fn Lunch.dish(self) -> Dish {
+  if @naming is :by_name(dish, _) { dish } else { :soup }
+}
+
+fn Lunch.words(self) -> Text {
+  match @naming {
+    :by_name(dish, cut) => beginning(dish.name, cut)
+    :as_soup(cut) => beginning("soup", cut)
+    :as_barley(cut) => pick(barleys, cut)
+    :as_barley_soup(gap, cut) => "barley{pick(close_gaps, gap)}{beginning("soup", cut)}"
+  }
+}
+
+// Writes each lunch after any gap, except that a lone barley is kept apart from a following soup.
+fn written(lunches: [Lunch]) -> Text {
+  var line = ""
+  for at, lunch in lunches {
+    could_join =
+      at > 0 and lunches[at - 1].naming is :as_barley(_) and lunch.words().starts_with("s")
+    gaps = if could_join { wide_gaps } else { close_gaps + wide_gaps }
+    line.add(pick(gaps, lunch.gap) + lunch.words())
+  }
+
+  line
+}
+
+test "a line has just the lunches that were named, however they're spelled or separated" (
+  lunches: List<Lunch>,
+  is_upper_case: Bool,
+) {
+  line = if is_upper_case { written(lunches).upper_ascii() } else { written(lunches) }
+  meant = lunches.map(lunch => lunch.dish())
+  expect parse("plan{line}") == :plan(meant)
+  expect parse("try{line}") == :study(:rehearse(meant))
+  expect parse(line) == if meant.is_empty() { :go_on } else { :order(meant) }
+}
+
+test "a shortened barley beside soup is refused, wherever it stands" (
+  before: List<Lunch>,
+  after: List<Lunch>,
+  barley: u8,
+  gap: u8,
+  soup: u8,
+) {
+  near_miss = "{pick(barleys[1..], barley)}{pick(close_gaps, gap)}{beginning("soup", soup)}"
+  for verb in ["plan", "try", ""] {
+    expect parse("{verb}{written(before)} {near_miss}{written(after)}") fails Unclear
+  }
+}
