@@ -27,6 +27,8 @@ None.
 12. If I try an order between sittings, and then give it at the coming vote, every round goes as it
     did in the trial.
 13. Studying changes nothing. The rest of the year reads word for word as it would have without it.
+14. A plan supposes exactly the lunches that I named, in my order, or is refused whole. However I
+    spell or separate them, it never adds a lunch or drops one.
 
 ## Other rules
 - Noodles give 6 seats to the Oodles alone, and cake gives 2 to all. Any other dish gives 4 to the
@@ -62,15 +64,19 @@ None.
   would be within reach next. It gives away no order and no story.
 - A plan stops at the first dish that's off the menu or out of reach, says which, and names what's
   within reach there. One with no dishes, an unknown word, or more dishes than votes remain is
-  refused whole. As in an order, `barley soup` is one dish, even with a comma between the words.
+  refused whole.
 - There is no score. The letter lists the year's lunches and names the mender, and each family's
   part depends on whether it ends with up to 4 seats, up to 13, or more. Each adds a sentence on its
   petition, which holds however its seats ended. Granting all six earns a further postscript.
 - A takeover needs no way back. Nothing changes on the days between sittings, and nothing is saved.
 - Case and commas don't matter, and any beginning of a dish's or a family's name will do. But `b`
-  is always berries, and "soup" only joins on to "barley" if that's spelled out.
-- The words "and", "then", "the" and "vs" are ignored, and so are `.`, `;` and `>`.
-- Near misses such as `why?`, `bar soup` and `pln` are refused, at no cost.
+  is always berries. A tab counts as a space.
+- The words "and", "then", "the" and "vs" are ignored, and so are `.`, `;` and `>`, except that all
+  but `.` keep "barley" apart from "soup".
+- Near misses such as `why?` and `pln` are refused, at no cost.
+- A plan, an order or a `try` is refused whole if it has `ba`, `bar`, `barl` or `barle` side by side
+  with a following "soup", or any beginning of that. The refusal is the same at any time, and says
+  how to write one lunch of soup. If there's an unknown word too, the earlier slip is the one named.
 - Between sittings, every command works but an order, which is refused. `next` does what Enter does.
 - There, `table`, `count`, `try` and `why` are about the coming vote, and begin with a line that
   gives its sitting's number and month. So does a `try` that's refused for not naming each dish

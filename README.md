@@ -25,6 +25,11 @@ Press Enter to open each sitting, and then type a line:
 Everything but holding the vote works between sittings too. There, `table`, `count`, `try` and `why`
 are about the coming vote, and allow for any season that comes before it.
 
+"Barley" and a following "soup" are one dish only when they're side by side, with just spaces,
+commas or full stops between them, and there "barley" has to be spelled out: `bar soup` is refused.
+Any word between them, or a `;` or `>`, makes each a dish of its own, so `barley then soup` is soup
+twice.
+
 The program reads and prints whole lines, so a game can be piped in. This one gets pears:
 
     printf '\nnoodles lentils pears\n' | tmp/main
@@ -91,6 +96,9 @@ lunch, in which one family, the mender, helps Wren to get better.
   printed `rules`. At every sitting they foresee each round, the answers to `count` and `try`, what
   the Clerk says is within reach, and each change of seats with its reason. They also check what
   "That Night" says, and the letter's lunches and mender.
+- That a plan, an order or a `try` is read as just the dishes that you named. Random lunches are
+  written with random spellings and separators, and have to be read back the same, or be refused if
+  `bar soup` or the like is put among them.
 - What's printed about petitions and plans, including the progress and the deciding numbers, and
   which seasons a plan shows. After each year, the careful player tries every order by pencil to
   check each "open" and "out of reach". They then play it again, planning before and after each

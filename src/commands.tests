@@ -10,6 +10,8 @@ test parse {
   "petitions"                           => :petitions
   "Calendar"                            => :calendar
   "plan barley soup, soup then p p"     => :plan([:soup, :soup, :pears, :pears])
+  "then; Plan barley > soup"            => :plan([:soup, :soup])
+  "plan soup soup soup barley bar bar"  => :plan(List.filled(6, Dish.soup))
   "QUIT"                                => :quit
 }
 
@@ -109,6 +111,6 @@ test "a shortened barley beside soup is refused, wherever it stands" (
 ) {
   near_miss = "{pick(barleys[1..], barley)}{pick(close_gaps, gap)}{beginning("soup", soup)}"
   for verb in ["plan", "try", ""] {
-    expect parse("{verb}{written(before)} {near_miss}{written(after)}") fails Unclear
+    expect parse("{verb}{written(before)} {near_miss}{written(after)}") fails :one_soup_or_two
   }
 }

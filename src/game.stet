@@ -267,6 +267,10 @@ fn explain_unclear(unclear: Unclear) -> Text {
     :not_a_plan => """
       That plan has a word that isn't a dish. The dishes are {clerk.names(Dish.all)}.
       """
+    :one_soup_or_two => """
+      The Clerk can't tell if that's one soup or two. For one lunch of soup, write barley soup in
+      full, or just soup.
+      """
   }
 }
 
