@@ -518,3 +518,26 @@ test "an order or a trial names soup once only if barley and soup are side by si
     """))
   expect game.year.lunches == [:pears, :yogurt]
 }
+
+test "q is refused at no cost, before, during or after a sitting, and after the last vote" {
+  (held, is_sitting) = each((0, false), (0, true), (1, false), (14, false))
+  var game = game_after(all_six[..held])
+  if is_sitting { _ = game.answer("") }
+  before = copy game
+  refusal = game.answer(each("q", "Q", " q. ")).lines
+  expect game == before
+  expect refusal[1] == "The Clerk won't adjourn for one letter. Type quit to leave."
+  expect refusal.size == 4  // There's only the prompt after it.
+}
+
+test "quit and exit adjourn the house at once" {
+  var game = each(Game.new(), first_sitting(), game_after([:pears]))
+  expect game.reply(each("quit", "exit", "EXIT")).starts_with("The house is adjourned.")
+  expect game.has_ended()
+}
+
+test "after the last vote and a q, Enter, quit or exit still brings the letter" {
+  var game = game_after(all_six)
+  expect not game.answer("q").lines.has("Dear Wren,")
+  expect game.answer(each("", "quit", "exit")).lines.has("Dear Wren,")
+}
