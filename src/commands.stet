@@ -24,10 +24,17 @@ const dividers = ascii_set(";>")
 const separators = ascii_set_where(c => spacing.has(c) or dividers.has(c))
 const fillers: List<Text> = ["", "and", "then", "the", "vs"]
 
+fn words_in(plain: Str) -> List<Str> {
+  plain.split_in(separators).filter(word => not fillers.has(word))
+}
+
+pub spec fn asks_to_leave(line: Str) -> Bool { words_in(line.lower_ascii()) is ["quit"] | ["exit"] }
+
 pub fn parse(line: Str) -> Command {
+  claim (succeeds and result is :quit) == asks_to_leave(line)
+
   plain = line.lower_ascii()
-  words = plain.split_in(separators).filter(word => not fillers.has(word))
-  match words {
+  match words_in(plain) {
     [] | ["next"] => :go_on
     ["try", ..] => :study(:rehearse(parse_dishes(text_after("try", plain))))
     ["count"] => :study(:count)

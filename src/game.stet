@@ -55,6 +55,9 @@ pub fn Game.answer(edit self, line: Str) -> Page uses nothing {
   // Until then, going on always leaves the house sitting, so no year gets stuck in a recess.
   claim if commands.parse(line) returns :go_on and not @year.is_over() { @stage is :in_session }
 
+  // Nothing is saved, so a year that isn't over is only lost by asking to leave in so many words.
+  claim if not @year.is_over() { @has_ended() == commands.asks_to_leave(line) }
+
   // A sitting lasts until its vote, unless the chair quits.
   claim if old @stage is :in_session and @stage is :recess(_) { @year.lunches != old @year.lunches }
 
