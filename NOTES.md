@@ -29,6 +29,7 @@ None.
 13. Studying changes nothing. The rest of the year reads word for word as it would have without it.
 14. A plan supposes exactly the lunches that I named, in my order, or is refused whole. However I
     spell or separate them, it never adds a lunch or drops one.
+15. No line ends the game before the last vote but `quit` or `exit`.
 
 ## Other rules
 - Noodles give 6 seats to the Oodles alone, and cake gives 2 to all. Any other dish gives 4 to the
@@ -87,4 +88,6 @@ None.
 - After the last vote, those four say that no votes are left.
 - A line with an unknown word, such as `why toast` or `try toast`, gets the same refusal at any
   time, even after the last vote. It doesn't name a sitting.
+- A `q` by itself, in either case, is refused at any time, even after the last vote. The refusal
+  says to type `quit` to leave. `quit` and `exit` ask for no confirmation.
 - The end of the input counts as `quit`. After the last vote, that still brings the letter.

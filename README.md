@@ -20,7 +20,8 @@ Press Enter to open each sitting, and then type a line:
 | `petitions` | see what each family asks for, by when, and how that stands |
 | `calendar` | see the lunches so far, and the menus and seasons to come |
 | `plan pears lentils pears` | see what those lunches would do, one for each coming vote |
-| `table`, `rules`, `help`, `quit` | see the rankings, the rules or this list, or leave |
+| `table`, `rules`, `help` | see the rankings, the rules or this list |
+| `quit`, or `exit` | leave, without saving the year |
 
 Everything but holding the vote works between sittings too. There, `table`, `count`, `try` and `why`
 are about the coming vote, and allow for any season that comes before it.

@@ -16,7 +16,7 @@ pub type Command =
 // What the chair can ask about a vote without holding it.
 pub type Question = rehearse(List<Dish>) | count | why(List<Family>) | rankings
 
-pub type Unclear = not_a_dish | not_a_family | not_a_plan | one_soup_or_two
+pub type Unclear = not_a_dish | not_a_family | not_a_plan | one_soup_or_two | stray_q
 
 // Two words are side by side if only spacing stands between them.
 const spacing = ascii_set(" \t\r,.")
@@ -47,7 +47,8 @@ pub fn parse(line: Str) -> Command {
       :plan(parse_dishes(text_after("plan", plain)) catch :not_a_dish { fail Unclear.not_a_plan })
     ["rules"] => :rules
     ["help"] | ["?"] => :help
-    ["quit"] | ["q"] | ["exit"] => :quit
+    ["quit"] | ["exit"] => :quit
+    ["q"] => fail Unclear.stray_q
     else => :order(parse_dishes(plain))
   }
 }

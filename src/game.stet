@@ -274,6 +274,7 @@ fn explain_unclear(unclear: Unclear) -> Text {
       The Clerk can't tell if that's one soup or two. For one lunch of soup, write barley soup in
       full, or just soup.
       """
+    :stray_q => "The Clerk won't adjourn for one letter. Type quit to leave."
   }
 }
 

@@ -541,3 +541,8 @@ test "after the last vote and a q, Enter, quit or exit still brings the letter" 
   expect not game.answer("q").lines.has("Dear Wren,")
   expect game.answer(each("", "quit", "exit")).lines.has("Dear Wren,")
 }
+
+test "help says that exit leaves too" {
+  var game = Game.new()
+  expect game.reply("help").contains("quit, or exit Leave. The year isn't saved.")
+}

@@ -42,7 +42,7 @@ const commands: List<(Text, Text)> = [
   ("plan p l p", "Suppose those lunches, one for each coming vote."),
   ("rules", "Read how votes, seats and petitions work."),
   ("help", "See this list again."),
-  ("quit", "Leave. The year isn't saved."),
+  ("quit, or exit", "Leave. The year isn't saved."),
 ]
 
 pub fn rules(edit page: Page) {
