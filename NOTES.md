@@ -30,6 +30,8 @@ None.
 14. A plan supposes exactly the lunches that I named, in my order, or is refused whole. However I
     spell or separate them, it never adds a lunch or drops one.
 15. No line ends the game before the last vote but `quit` or `exit`.
+16. A refused line changes nothing. The rest of the year reads word for word as it would have
+    without it.
 
 ## Other rules
 - Noodles give 6 seats to the Oodles alone, and cake gives 2 to all. Any other dish gives 4 to the

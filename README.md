@@ -75,13 +75,17 @@ lunch, in which one family, the mender, helps Wren to get better.
   tested.
 - Between sittings, Enter opens the next one. Only quitting, or Enter after the last vote, ends the
   game, and either always does. After the last vote, both bring the letter.
+- Before the last vote, a line ends the game exactly when its one word is `quit` or `exit`, in any
+  case. Splitting a line into words, which drops fillers such as "then", is only tested.
+- A line that's refused changes nothing. Which spellings are refused, such as `q` and `bar soup`,
+  is only tested.
 - The letter has words for a family that ends with many seats, and for one that ends with few.
   "Many" is always more than it began with. "Few" is always fewer, except for the Motes.
 - The program draws no random numbers, and its answer to a line reads no clock, file or setting.
 
 **Where the proofs stop**
-- They start from the command that a line was read as, and end at the numbers and names that are
-  handed over to be printed.
+- Except for leaving, they start from the command that a line was read as. They end at the numbers
+  and names that are handed over to be printed.
 - They don't say that `table`, `count`, `why`, `petitions`, `calendar` or `plan` gets its answer.
   That these work, both in a sitting and between sittings, is only tested.
 - They don't cover the loop that reads and prints. If the input can't be read or the output can't be

@@ -105,6 +105,11 @@ pub fn Game.answer(edit self, line: Str) -> Page uses nothing {
     identical(self, old self)
   }
 
+  // A line is refused when obeying it fails, as it does for any line that can't be read. That
+  // changes nothing at all.
+  claim if not (Game.obey returned _) { identical(self, old self) }
+  claim if commands.parse(line) fails { (Game.obey never returned _) }
+
   // Studying and looking ahead change nothing at all, and start from the year as it really is.
   claim if commands.parse(line) returns :study(_) | :petitions | :calendar | :plan(_) {
     identical(self, old self) and clerk.open_sitting never called

@@ -546,3 +546,15 @@ test "help says that exit leaves too" {
   var game = Game.new()
   expect game.reply("help").contains("quit, or exit Leave. The year isn't saved.")
 }
+
+test "a year reads word for word the same with refused lines at every turn" {
+  refused = ["q", "Q", "plan p bar soup", "try ba s", "bar soup", "barley then soup", "plan toast"]
+  var game = Game.new(), undisturbed = Game.new()
+  while not game.has_ended() {
+    for line in refused { _ = game.answer(line) }
+    next = if game.stage is :in_session { clerk.names(game.year.sitting().menu()) } else { "" }
+    expect game.answer(next).lines == undisturbed.answer(next).lines
+  }
+
+  expect game.year.is_over()
+}
