@@ -57,3 +57,18 @@ sed -n '/^== March/,$p' out > studied
 printf '\nn l p\n' | "$PROGRAM" | sed -n '/^== March/,$p' > unstudied
 grep -q 'hankering for pears' studied
 cmp studied unstudied
+
+# Soups are counted exactly in a very long plan, and a near miss at its end is still found. No
+# number of stray q's loses the year.
+soups() { yes 'barley then soup; barley, soup >' | head -n 100000 | tr '\n' ' '; }
+{
+  echo "plan $(soups)"
+  echo "plan $(soups) bar soup"
+  yes q | head -n 4000
+  printf '\nn l p\nexit\n\n'
+} | "$PROGRAM" > out
+grep -q 'That plan has 300000 dishes' out
+test "$(grep -c 'one soup or two' out)" = 1
+test "$(grep -c 'Type quit to leave' out)" = 4000
+grep -q 'hankering for pears' out
+test "$(grep -c '^== April' out)" = 0
