@@ -75,8 +75,8 @@ lunch, in which one family, the mender, helps Wren to get better.
   tested.
 - Between sittings, Enter opens the next one. Only quitting, or Enter after the last vote, ends the
   game, and either always does. After the last vote, both bring the letter.
-- Before the last vote, a line ends the game exactly when its one word is `quit` or `exit`, in any
-  case. Splitting a line into words, which drops fillers such as "then", is only tested.
+- Before the last vote, a line ends the game exactly when its one word is `quit` or `exit`, in capitals
+  or not. Splitting a line into words, which drops fillers such as "then", is only tested.
 - A line that's refused changes nothing. Which spellings are refused, such as `q` and `bar soup`,
   is only tested.
 - The letter has words for a family that ends with many seats, and for one that ends with few.

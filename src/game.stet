@@ -107,8 +107,8 @@ pub fn Game.answer(edit self, line: Str) -> Page uses nothing {
 
   // A line is refused when obeying it fails, as it does for any line that can't be read. That
   // changes nothing at all.
-  claim if not (Game.obey returned _) { identical(self, old self) }
-  claim if commands.parse(line) fails { (Game.obey never returned _) }
+  claim if Game.obey never returned _ { identical(self, old self) }
+  claim if commands.parse(line) fails { Game.obey never returned _ }
 
   // Studying and looking ahead change nothing at all, and start from the year as it really is.
   claim if commands.parse(line) returns :study(_) | :petitions | :calendar | :plan(_) {
