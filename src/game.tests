@@ -558,3 +558,53 @@ test "a year reads word for word the same with refused lines at every turn" {
 
   expect game.year.is_over()
 }
+
+test "during a sitting, Enter and next only ask for the order again" {
+  var game = first_sitting()
+  expect game.answer(each("", "next")).lines
+    == ["", "In what order, Chair? Name noodles, pears and lentils."]
+}
+
+test "a question mark prints just what help does" {
+  var game = each(Game.new(), first_sitting())
+  expect game.answer("?").lines == game.answer("help").lines
+}
+
+test "a near miss of a command is refused, but fillers and full stops are ignored" {
+  var game = each(Game.new(), first_sitting())
+  expect game.reply(each("quit now", "why?", "why motes oodles")).starts_with(
+    "The Clerk can't find that among the dishes or the commands. Type help for a list."
+  )
+  expect not game.has_ended()
+  expect game.reply("then quit.").starts_with("The house is adjourned.")
+  expect game.has_ended()
+}
+
+test "the earlier of two slips is the one named" {
+  var game = Game.new()
+  expect game.reply("plan toast bar soup").starts_with("That plan has a word that isn't a dish.")
+  expect game.reply("plan bar soup toast")
+    .starts_with("The Clerk can't tell if that's one soup or two.")
+}
+
+test "a line that can't be read gets the same refusal after the last vote" {
+  var game = game_after(all_six), unplayed = Game.new()
+  for line in ["why toast", "try toast", "plan toast", "plan bar soup"] {
+    expect game.answer(line).lines == unplayed.answer(line).lines
+  }
+
+  expect game.answer("next").lines.has("Dear Wren,")
+}
+
+test "a plan that stops at once has a row only for a season that's still to be announced" {
+  var game = game_after(spelled("p l p s"))
+  pencil = "The Clerk takes up a pencil. This is only supposing, and changes nothing."
+  rows = "Seats after Oodles Pippins Rumbles Dollops Brambles Motes 5 July berry glut 8 21 18 1 7 5"
+  stop = unwrapped("""
+    The plan stops at sitting 5 (July), where soup would be off the menu. There, noodles, pears,
+    lentils and berries would be within reach.
+    """)
+  expect game.reply("plan soup").starts_with("{pencil} {rows} {stop}")
+  _ = game.answer("")
+  expect game.reply("plan soup").starts_with("{pencil} {stop}")
+}
