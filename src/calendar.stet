@@ -9,7 +9,7 @@ import ./families { Family }
 pub data Sitting {
   heading: Text,
   scene: Text,
-  event: Cause? = none,  // This changes the seats before the vote.
+  season: Cause? = none,  // This changes the seats before the vote.
   speeches: List<(Family, Text)>,
   lunches: List<(Dish, Text)>,  // Each dish on the menu, and what Wren does if it wins.
   ends_earache: Bool = false,
@@ -137,7 +137,7 @@ const summer: List<Sitting> = [
       Every raspberry in the county has ripened on the same Tuesday. Neighbors leave them on the
       step and run. Wren has been grazing since breakfast.
       """,
-    event: :berry_glut,
+    season: :berry_glut,
     speeches: [
       (:brambles, "Shove up, shove up, and pass the cream! / Our cousins have arrived downstream!"),
       (
@@ -162,7 +162,7 @@ const summer: List<Sitting> = [
       Grandpa has pitched the tent beside a hedge so heavy with blackberries that Wren is purple
       to the elbows. He is now lighting the stove, and has been for some time.
       """,
-    event: :berry_glut,
+    season: :berry_glut,
     speeches: [
       (
         :pippins,
@@ -223,7 +223,7 @@ const autumn: List<Sitting> = [
       Grandpa is seventy-four. Wren has helped to bake the cake, and has taken personal charge of
       the bowl. He says that on his birthday people may have lunch in any order they like.
       """,
-    event: :cake_batter,
+    season: :cake_batter,
     speeches: [
       (
         :dollops,
@@ -319,7 +319,7 @@ const winter: List<Sitting> = [
       medicine, which is just what the ear needs. It comes through the chamber like a tide.
       Afterward there is a good deal of room.
       """,
-    event: :medicine,
+    season: :medicine,
     speeches: [
       (:oodles, "It's very echoey. We don't feel like shouting. Noodles, if she's up to it."),
       (:rumbles, "Pears. That is the whole speech."),
@@ -407,7 +407,7 @@ const winter: List<Sitting> = [
       already seen to the bowl. Grandpa has brought the pot, with a bow on it. This is the last
       lunch of six.
       """,
-    event: :cake_batter,
+    season: :cake_batter,
     speeches: [
       (
         :pippins,

@@ -10,7 +10,7 @@ test "every dish is offered, and every family speaks on the first day" {
 }
 
 test "there is one earache, and it ends" {
-  expect sittings.count(sitting => sitting.event == :medicine) == 1
+  expect sittings.count(sitting => sitting.season == :medicine) == 1
   expect sittings.count(sitting => sitting.ends_earache) == 1
-  expect sittings[10].event == :medicine and sittings[11].ends_earache
+  expect sittings[10].season == :medicine and sittings[11].ends_earache
 }

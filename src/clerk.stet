@@ -10,11 +10,11 @@ import ./prospects
 import ./vote { Round, Vote }
 import ./year { Outcome, Year }
 
-pub fn open_sitting(edit page: Page, year: Year, event_changes: [Change]) {
+pub fn open_sitting(edit page: Page, year: Year, season_changes: [Change]) {
   sitting = year.sitting()
   page.heading("{sitting.heading} ({year.lunches.size + 1} of {sittings.size})")
   page.paragraph(sitting.scene)
-  if sitting.event is some(event) { read_changes(edit page, event, event_changes) }
+  if sitting.season is some(season) { read_changes(edit page, season, season_changes) }
 
   page.gap()
   for (family, speech) in sitting.speeches { read_speech(edit page, family, speech) }

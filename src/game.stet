@@ -66,12 +66,12 @@ pub fn Game.answer(edit self, line: Str) -> Page uses nothing {
   claim clerk.read_outcome.calls.size == @year.lunches.size - (old @year).lunches.size
   claim before clerk.read_outcome(_, _, outcome) { last Year.sit returned real and outcome == real }
   claim every clerk.read_outcome(_, year, outcome) returned _ {
-    year == old @year and @stage == :recess(outcome.event_changes)
+    year == old @year and @stage == :recess(outcome.season_changes)
   }
 
   // A recess keeps those changes until the game ends, or the Clerk opens the sitting with them.
   claim if old @stage is :recess(changes) and @stage != old @stage and not @has_ended() {
-    clerk.open_sitting(year: @year, event_changes: changes) called
+    clerk.open_sitting(year: @year, season_changes: changes) called
   }
 
   // A rehearsal is of the order that was typed, with the seats as they are.
@@ -181,12 +181,12 @@ fn Game.study(self, edit page: Page, question: Question) {
   // Between sittings, an answer that shows seats or votes says how a coming season changes them.
   spec shows_numbers = question is not :why(_)
   spec awaits_season =
-    @stage is :recess(_) and not @year.is_over() and @year.sitting().event is not none
+    @stage is :recess(_) and not @year.is_over() and @year.sitting().season is not none
 
   claim clerk.foretell_season.calls.size
     == if succeeds and shows_numbers and awaits_season { 1 } else { 0 }
   claim every clerk.foretell_season(_, season, changes) returned _ {
-    awaits_season and @year.sitting().event == season and @stage == :recess(changes)
+    awaits_season and @year.sitting().season == season and @stage == :recess(changes)
   }
 
   if @year.is_over() { fail OutOfTurn.no_votes_left }
@@ -214,8 +214,8 @@ fn Game.study(self, edit page: Page, question: Question) {
 
 // In a recess, the seats already include the coming season, which the player hasn't been told of.
 fn Game.explain_seats(self, edit page: Page) {
-  if @stage is :recess(event_changes) and @year.sitting().event is some(season) {
-    clerk.foretell_season(edit page, season, event_changes)
+  if @stage is :recess(season_changes) and @year.sitting().season is some(season) {
+    clerk.foretell_season(edit page, season, season_changes)
   }
 }
 
@@ -228,12 +228,12 @@ fn Game.sittings_opened(self) -> Int {
 }
 
 fn Game.go_on(edit self, edit page: Page) {
-  :recess(event_changes) = @stage else return
+  :recess(season_changes) = @stage else return
   if @year.is_over() {
     letter.write(edit page, @year)
     @stage = :ended
   } else {
-    clerk.open_sitting(edit page, @year, event_changes)
+    clerk.open_sitting(edit page, @year, season_changes)
     @stage = :in_session
   }
 }
@@ -250,7 +250,7 @@ fn Game.hold_vote(edit self, edit page: Page, order: [Dish]) {
     recovery.tell(edit page, mender, outcome.lunch_changes[Int(Family.motes)].after)
   }
 
-  @stage = :recess(outcome.event_changes)
+  @stage = :recess(outcome.season_changes)
 }
 
 fn Game.adjourn(edit self, edit page: Page) {

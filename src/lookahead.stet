@@ -35,7 +35,7 @@ pub fn show_calendar(edit page: Page, year: Year) {
     food = if year.lunches.get(index) is some(lunch) {
       "had {lunch.name}"
     } else {
-      if sitting.event is some(season) { notes.push(cause_name(season)) }
+      if sitting.season is some(season) { notes.push(cause_name(season)) }
       sitting.menu().map(dish => dish.name).join(", ")
     }
 
@@ -52,7 +52,7 @@ pub fn show_plan(edit page: Page, plan: Plan, opened: Int) {
     if step > 0 { show_latest_lunch(edit rows, year) }
 
     next = year.lunches.size + 1
-    if next > opened and not year.is_over() and year.sitting().event is some(season) {
+    if next > opened and not year.is_over() and year.sitting().season is some(season) {
       show_seats(edit rows, next, season, year.chamber)
     }
   }

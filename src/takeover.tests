@@ -91,7 +91,7 @@ fn chambers_after_noodles(since: Int, sitting: Int) -> List<Chamber> {
       for winner in winners {
         var after = copy before
         _ = after.apply(:lunch(winner))
-        if sittings[day].event is some(season) { _ = after.apply(season) }
+        if sittings[day].season is some(season) { _ = after.apply(season) }
         next.add(after)
       }
     }

@@ -34,7 +34,7 @@ pub type Year {
 pub data Outcome {
   vote: Vote,
   lunch_changes: List<Change>,
-  event_changes: List<Change>,  // These come from the event that opens the next sitting, if any.
+  season_changes: List<Change>,  // These come from the season that opens the next sitting, if any.
 }
 
 pub type BadOrder = not_on_menu(Dish) | repeated(Dish) | left_out(List<Dish>)
@@ -151,7 +151,7 @@ spec fn seats_after_lunch(year: Year, dish: Dish, family: Family) -> Int {
 
 // The season that opens the sitting after this one, if there is one.
 spec fn next_season(year: Year) -> Cause? {
-  if year.lunches.size + 1 < sittings.size { sittings[year.lunches.size + 1].event } else { none }
+  if year.lunches.size + 1 < sittings.size { sittings[year.lunches.size + 1].season } else { none }
 }
 
 pub fn Year.sit(edit self, order: [Dish]) -> Outcome {
@@ -180,7 +180,7 @@ pub fn Year.sit(edit self, order: [Dish]) -> Outcome {
   // The changes that are reported lead from the old seats, through lunch, to the new ones.
   claim if succeeds {
     result.lunch_changes.size == 6
-      and result.event_changes.size == if next_season(old self) is none { 0 } else { 6 }
+      and result.season_changes.size == if next_season(old self) is none { 0 } else { 6 }
   }
 
   claim if succeeds {
@@ -188,7 +188,7 @@ pub fn Year.sit(edit self, order: [Dish]) -> Outcome {
       fed = seats_after_lunch(old self, result.vote.winner, family)
       result.lunch_changes[Int(family)].goes(family, (old @chamber).seats(family), fed)
         and (next_season(old self) is none
-          or result.event_changes[Int(family)].goes(family, fed, @chamber.seats(family)))
+          or result.season_changes[Int(family)].goes(family, fed, @chamber.seats(family)))
     }
   }
 
@@ -219,8 +219,8 @@ pub fn Year.sit(edit self, order: [Dish]) -> Outcome {
   claim if succeeds { self == (old self).after(result.vote.winner) }
 
   held = @rehearse(order)
-  (lunch_changes, event_changes) = @serve(held.winner)
-  Outcome { vote: held, lunch_changes, event_changes }
+  (lunch_changes, season_changes) = @serve(held.winner)
+  Outcome { vote: held, lunch_changes, season_changes }
 }
 
 // Returns the year as it would stand if this dish won the next vote.
@@ -245,10 +245,10 @@ fn Year.serve(edit self, dish: Dish) -> (List<Change>, List<Change>) {
   @lunches.push(dish)
   @after_lunch.push(@chamber)
 
-  var event_changes = List<Change>()
-  if sittings.get(@lunches.size) is some(next) and next.event is some(event) {
-    event_changes = @chamber.apply(event)
+  var season_changes = List<Change>()
+  if sittings.get(@lunches.size) is some(next) and next.season is some(season) {
+    season_changes = @chamber.apply(season)
   }
 
-  (lunch_changes, event_changes)
+  (lunch_changes, season_changes)
 }

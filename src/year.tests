@@ -44,7 +44,7 @@ test "the Motes' night takes some cunning: reading out the menu isn't enough" {
 test "soup that only starts with the medicine comes too late for the Motes" {
   var chamber = Chamber.new()
   for index, sitting in sittings[..12] {
-    if sitting.event is some(event) { _ = chamber.apply(event) }
+    if sitting.season is some(season) { _ = chamber.apply(season) }
 
     // Before then they get cake when there is any, and no other dish feeds them.
     second_best: Dish = if sitting.menu().has(:cake) { :cake } else { :pears }
@@ -60,8 +60,8 @@ test "any orders bring the year to its end, with Wren well" (numbers: [u8; 14]) 
   expect year.is_over() and year.mender is not none
 }
 
-// `sit` applies the next sitting's event, so the first sitting can't have one.
-expect sittings[0].event is none
+// `sit` applies the next sitting's season, so the first sitting can't have one.
+expect sittings[0].season is none
 
 fn rumbles_verdict(lunches: [Dish]) -> Tally? { year_after(lunches).verdict(:rumbles) }
 
