@@ -494,7 +494,7 @@ fn play_year(choose: fn(Int, [Bench]) -> List<Text>) {
 
   letter = reply(edit game, "")
   check_letter(letter, lunches, mender)
-  expect game.has_ended()
+  expect game.has_ended
 
   for sitting in 1..=14 {
     check_pending(rules, days, sitting)

@@ -36,6 +36,13 @@ pub fn year_after(lunches: [Dish]) -> Year {
   year
 }
 
+// Plays these lunches, and then opens the next sitting.
+pub fn sitting_after(lunches: [Dish]) -> Year {
+  var year = year_after(lunches)
+  year.open_sitting()
+  year
+}
+
 // Reads dishes from their first letters, as in "p l s".
 pub fn spelled(letters: Str) -> List<Dish> {
   letters.words().map(letter => {

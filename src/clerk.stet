@@ -10,17 +10,25 @@ import ./prospects
 import ./vote { Round, Vote }
 import ./year { Outcome, Year }
 
-pub fn open_sitting(edit page: Page, year: Year, season_changes: [Change]) {
+pub fn open_sitting(edit page: Page, year: Year) {
+  require year.is_in_session
+
+  // The sitting's season is announced once, with what it really changed.
+  claim read_changes.calls.size == if year.sitting().season is none { 0 } else { 1 }
+  claim every read_changes(_, cause, changes) returned _ {
+    year.sitting().season == cause and changes == year.season_changes()
+  }
+
   sitting = year.sitting()
-  page.heading("{sitting.heading} ({year.lunches.size + 1} of {sittings.size})")
+  page.heading("{sitting.heading} ({year.sitting_number()} of {sittings.size})")
   page.paragraph(sitting.scene)
-  if sitting.season is some(season) { read_changes(edit page, season, season_changes) }
+  if sitting.season is some(season) { read_changes(edit page, season, year.season_changes()) }
 
   page.gap()
   for (family, speech) in sitting.speeches { read_speech(edit page, family, speech) }
 
   for petition in Petition.all {
-    if petition.presented == year.lunches.size + 1 { present(edit page, petition) }
+    if petition.presented == year.sitting_number() { present(edit page, petition) }
   }
 
   read_rankings(edit page, year)
@@ -28,7 +36,7 @@ pub fn open_sitting(edit page: Page, year: Year, season_changes: [Change]) {
 }
 
 pub fn name_coming_sitting(edit page: Page, year: Year) {
-  page.paragraph("The Clerk turns ahead to sitting {dated(year.lunches.size + 1)}.")
+  page.paragraph("The Clerk turns ahead to sitting {dated(year.sitting_number())}.")
 }
 
 pub fn foretell_season(edit page: Page, season: Cause, changes: [Change]) {
@@ -68,7 +76,7 @@ pub fn terms(petition: Petition) -> Text {
 
 // Gives a line to each petition that has been presented, and isn't settled yet.
 fn read_pending(edit page: Page, year: Year) {
-  today = year.lunches.size + 1
+  today = year.sitting_number()
   page.gap()
   page.line("  Petition  Asks for                           Span   So far      Standing")
   for petition in Petition.all {
@@ -76,7 +84,7 @@ fn read_pending(edit page: Page, year: Year) {
     span = "{petition.presented}-{petition.due}"
     asked = "{petition.family.title.pad_end(10)}{terms(petition).pad_end(35)}{span.pad_end(7)}"
     so_far = progress(petition, petition.tally(year.chamber, year.lunches))
-    standing = prospects.standing(year, today, petition)
+    standing = prospects.standing(year, petition)
     page.line("  {asked}{so_far.pad_end(12)}{standing.title}")
   }
 }

@@ -1,4 +1,4 @@
-import ./chairs { all_six, order_for, year_after, year_of }
+import ./chairs { all_six, order_for, sitting_after, year_of }
 
 test "the rankings show all that's needed to foresee a vote" {
   var page = Page.new()
@@ -75,7 +75,7 @@ test "the count lists each pair once, ties included" {
 
 fn pending_after(lunches: [Dish]) -> List<Text> {
   var page = Page.new()
-  read_pending(edit page, year_after(lunches))
+  read_pending(edit page, sitting_after(lunches))
   page.lines[1..]
 }
 

@@ -1,7 +1,6 @@
 // The conversation with the player: a line comes in, and a page goes out.
 import ./clerk
 import ./commands { Question, Unclear }
-import ./chamber { Change }
 import ./dishes { Dish }
 import ./families { Family }
 import ./guide
@@ -14,18 +13,11 @@ import ./recovery
 import ./vote { is_whole_order, left_after }
 import ./year { BadOrder, Year }
 
-// A recess keeps one result on the screen until the player is ready for the next sitting. It holds
-// the changes that will be announced when that opens.
-type Stage = recess(List<Change>) | in_session | ended
-
-pub type Game { year: Year, stage: Stage }
-  claim if @stage is :in_session { not @year.is_over() }
+pub type Game { pub readonly year: Year, pub readonly has_ended: Bool = false }
 
 type OutOfTurn = in_recess | no_votes_left
 
-pub fn Game.new() -> Game { Game { year: Year.new(), stage: :recess([]) } }
-
-pub fn Game.has_ended(self) -> Bool { @stage is :ended }
+pub fn Game.new() -> Game { Game { year: Year.new() } }
 
 pub fn Game.welcome(self) -> Page {
   var page = Page.new()
@@ -35,43 +27,49 @@ pub fn Game.welcome(self) -> Page {
 }
 
 pub fn Game.answer(edit self, line: Str) -> Page uses nothing {
-  require not @has_ended()
+  require not @has_ended
 
   // The order is the chair's only power. A whole one that's given in session decides lunch, and no
-  // other line changes the year.
+  // other line changes the year, except to open a sitting.
   claim if commands.parse(line) returns :order(order)
-      and old @stage is :in_session
+      and old @year.is_in_session
       and is_whole_order((old @year).sitting().menu(), order) {
     @year.lunches == old @year.lunches + [left_after(old @year.chamber, order, order.size - 1)]
+  } else if commands.parse(line) returns :go_on and not (old @year).is_over() {
+    @year.is_opening_of(old @year)
   } else {
     identical(@year, old @year)
   }
 
   // Quitting always ends the game. Nothing else does, apart from going on to the letter.
-  claim @has_ended()
+  claim @has_ended
     == (commands.parse(line) returns :quit
       or (commands.parse(line) returns :go_on and (old @year).is_over()))
 
   // Until then, going on always leaves the house sitting, so no year gets stuck in a recess.
-  claim if commands.parse(line) returns :go_on and not @year.is_over() { @stage is :in_session }
+  claim if commands.parse(line) returns :go_on and not @year.is_over() { @year.is_in_session }
 
   // Nothing is saved, so a year that isn't over is only lost by asking to leave in so many words.
-  claim if not @year.is_over() { @has_ended() == commands.asks_to_leave(line) }
+  claim if not @year.is_over() { @has_ended == commands.asks_to_leave(line) }
 
   // A sitting lasts until its vote, unless the chair quits.
-  claim if old @stage is :in_session and @stage is :recess(_) { @year.lunches != old @year.lunches }
+  claim if old @year.is_in_session and not @year.is_in_session {
+    @year.lunches != old @year.lunches
+  }
 
-  // The Clerk is given a vote's real outcome, and its season's changes are kept for the next
-  // sitting.
+  // The Clerk is given a vote's real outcome, and a recess follows.
   claim clerk.read_outcome.calls.size == @year.lunches.size - (old @year).lunches.size
   claim before clerk.read_outcome(_, _, outcome) { last Year.sit returned real and outcome == real }
   claim every clerk.read_outcome(_, year, outcome) returned _ {
-    year == old @year and @stage == :recess(outcome.season_changes)
+    year == old @year
+      and not year.is_over()
+      and @year == year.after(outcome.vote.winner)
+      and not @year.is_in_session
   }
 
-  // A recess keeps those changes until the game ends, or the Clerk opens the sitting with them.
-  claim if old @stage is :recess(changes) and @stage != old @stage and not @has_ended() {
-    clerk.open_sitting(year: @year, season_changes: changes) called
+  // A sitting only begins with the Clerk opening it, which announces its season.
+  claim if @year.is_in_session and not old @year.is_in_session {
+    clerk.open_sitting(year: @year) called
   }
 
   // A rehearsal is of the order that was typed, with the seats as they are.
@@ -101,7 +99,7 @@ pub fn Game.answer(edit self, line: Str) -> Page uses nothing {
   }
 
   // An order between sittings does nothing, so no vote is held by accident.
-  claim if commands.parse(line) returns :order(_) and old @stage is :recess(_) {
+  claim if commands.parse(line) returns :order(_) and not old @year.is_in_session {
     identical(self, old self)
   }
 
@@ -117,8 +115,8 @@ pub fn Game.answer(edit self, line: Str) -> Page uses nothing {
 
   claim every clerk.read_rankings(_, year) returned _ { year == @year }
   claim every clerk.read_pairs(_, year) returned _ { year == @year }
-  claim every lookahead.list_petitions(_, year, _) returned _ { year == @year }
-  claim every lookahead.show_plan(_, plan, _) returned _ {
+  claim every lookahead.list_petitions(_, year) returned _ { year == @year }
+  claim every lookahead.show_plan(_, plan) returned _ {
     commands.parse(line) returns :plan(dishes) and plan == plans.suppose(@year, dishes)
   }
 
@@ -135,7 +133,7 @@ pub fn Game.answer(edit self, line: Str) -> Page uses nothing {
   }
 
   // Nobody who gets through the last vote leaves without the letter.
-  claim if @has_ended() and @year.is_over() { letter.write called }
+  claim if @has_ended and @year.is_over() { letter.write called }
 
   // The night is told once, after the 12th lunch, with the real mender and number of Motes.
   claim recovery.tell.calls.size
@@ -163,14 +161,13 @@ fn Game.obey(edit self, edit page: Page, line: Str) {
   match commands.parse(line) {
     :help => guide.help(edit page)
     :rules => guide.rules(edit page)
-    :petitions => lookahead.list_petitions(edit page, @year, @sittings_opened())
+    :petitions => lookahead.list_petitions(edit page, @year)
     :calendar => lookahead.show_calendar(edit page, @year)
-    :plan(dishes) =>
-      lookahead.show_plan(edit page, plans.suppose(@year, dishes), @sittings_opened())
+    :plan(dishes) => lookahead.show_plan(edit page, plans.suppose(@year, dishes))
     :quit if @year.is_over() => @go_on(edit page)  // Nobody who got this far misses the letter.
     :quit => @adjourn(edit page)
     :go_on => @go_on(edit page)
-    :order(_) if @stage is not :in_session => fail OutOfTurn.in_recess
+    :order(_) if not @year.is_in_session => fail OutOfTurn.in_recess
     :order(order) => @hold_vote(edit page, order)
     :study(question) => @study(edit page, question)
   }
@@ -181,16 +178,16 @@ fn Game.study(self, edit page: Page, question: Question) {
   // Between sittings, an answer that shows seats or votes says how a coming season changes them.
   spec shows_numbers = question is not :why(_)
   spec awaits_season =
-    @stage is :recess(_) and not @year.is_over() and @year.sitting().season is not none
+    not @year.is_in_session and not @year.is_over() and @year.sitting().season is not none
 
   claim clerk.foretell_season.calls.size
     == if succeeds and shows_numbers and awaits_season { 1 } else { 0 }
   claim every clerk.foretell_season(_, season, changes) returned _ {
-    awaits_season and @year.sitting().season == season and @stage == :recess(changes)
+    awaits_season and @year.sitting().season == season and changes == @year.season_changes()
   }
 
   if @year.is_over() { fail OutOfTurn.no_votes_left }
-  if @stage is :recess(_) { clerk.name_coming_sitting(edit page, @year) }
+  if not @year.is_in_session { clerk.name_coming_sitting(edit page, @year) }
 
   match question {
     :rehearse(order) => {
@@ -212,29 +209,23 @@ fn Game.study(self, edit page: Page, question: Question) {
   }
 }
 
-// In a recess, the seats already include the coming season, which the player hasn't been told of.
 fn Game.explain_seats(self, edit page: Page) {
-  if @stage is :recess(season_changes) and @year.sitting().season is some(season) {
-    clerk.foretell_season(edit page, season, season_changes)
+  if @year.unannounced_season() is some(season) {
+    clerk.foretell_season(edit page, season, @year.season_changes())
   }
 }
 
 fn Game.day_of_vote(self) -> Text {
-  if @stage is :in_session { "today" } else { @year.sitting().month() }
-}
-
-fn Game.sittings_opened(self) -> Int {
-  @year.lunches.size + if @stage is :in_session { 1 } else { 0 }
+  if @year.is_in_session { "today" } else { @year.sitting().month() }
 }
 
 fn Game.go_on(edit self, edit page: Page) {
-  :recess(season_changes) = @stage else return
   if @year.is_over() {
     letter.write(edit page, @year)
-    @stage = :ended
-  } else {
-    clerk.open_sitting(edit page, @year, season_changes)
-    @stage = :in_session
+    @has_ended = true
+  } else if not @year.is_in_session {
+    @year.open_sitting()
+    clerk.open_sitting(edit page, @year)
   }
 }
 
@@ -249,21 +240,19 @@ fn Game.hold_vote(edit self, edit page: Page, order: [Dish]) {
   if before.mender is none and @year.mender is some(mender) {
     recovery.tell(edit page, mender, outcome.lunch_changes[Int(Family.motes)].after)
   }
-
-  @stage = :recess(outcome.season_changes)
 }
 
 fn Game.adjourn(edit self, edit page: Page) {
   page.paragraph("The house is adjourned. Wren has a sandwich, and is perfectly all right.")
-  @stage = :ended
+  @has_ended = true
 }
 
 fn Game.prompt(self, edit page: Page) {
-  match @stage {
-    :recess(_) => page.paragraph("Press Enter to go on.")
-    :in_session =>
-      page.paragraph("In what order, Chair? Name {clerk.names(@year.sitting().menu())}.")
-    :ended => {}
+  if @has_ended { return }
+  if @year.is_in_session {
+    page.paragraph("In what order, Chair? Name {clerk.names(@year.sitting().menu())}.")
+  } else {
+    page.paragraph("Press Enter to go on.")
   }
 }
 

@@ -69,9 +69,9 @@ test "a rehearsal shows the rounds that the real vote then has" {
 }
 
 test "leaving after the last vote still brings the letter" {
-  var game = Game { year: year_of([]), stage: :recess([]) }
+  var game = Game { year: year_of([]) }
   expect game.answer("quit").lines.has("Dear Wren,")
-  expect game.has_ended()
+  expect game.has_ended
 }
 
 test "why by itself gives every family's reasons" {
@@ -533,7 +533,7 @@ test "q is refused at no cost, before, during or after a sitting, and after the 
 test "quit and exit adjourn the house at once" {
   var game = each(Game.new(), first_sitting(), game_after([:pears]))
   expect game.reply(each("quit", "exit", "EXIT")).starts_with("The house is adjourned.")
-  expect game.has_ended()
+  expect game.has_ended
 }
 
 test "after the last vote and a q, Enter, quit or exit still brings the letter" {
@@ -550,9 +550,9 @@ test "help says that exit leaves too" {
 test "a year reads word for word the same with refused lines at every turn" {
   refused = ["q", "Q", "plan p bar soup", "try ba s", "bar soup", "barley then soup", "plan toast"]
   var game = Game.new(), undisturbed = Game.new()
-  while not game.has_ended() {
+  while not game.has_ended {
     for line in refused { _ = game.answer(line) }
-    next = if game.stage is :in_session { clerk.names(game.year.sitting().menu()) } else { "" }
+    next = if game.year.is_in_session { clerk.names(game.year.sitting().menu()) } else { "" }
     expect game.answer(next).lines == undisturbed.answer(next).lines
   }
 
@@ -575,9 +575,9 @@ test "a near miss of a command is refused, but fillers and full stops are ignore
   expect game.reply(each("quit now", "why?", "why motes oodles")).starts_with(
     "The Clerk can't find that among the dishes or the commands. Type help for a list."
   )
-  expect not game.has_ended()
+  expect not game.has_ended
   expect game.reply("then quit.").starts_with("The house is adjourned.")
-  expect game.has_ended()
+  expect game.has_ended
 }
 
 test "the earlier of two slips is the one named" {

@@ -9,15 +9,14 @@ import ./plans { Obstacle, Plan }
 import ./prospects
 import ./year { Year }
 
-// `opened` is how many sittings have opened so far.
-pub fn list_petitions(edit page: Page, year: Year, opened: Int) {
+pub fn list_petitions(edit page: Page, year: Year) {
   page.paragraph("The Clerk takes the petitions out from under the teapot.")
   page.gap()
   for petition in Petition.all {
     standing = if year.verdict(petition) is some(tally) {
       clerk.settlement(petition, tally)
     } else {
-      "{prospects.standing(year, opened, petition).title}"
+      "{prospects.standing(year, petition).title}"
     }
 
     page.labeled("  {petition.family.title}".pad_end(12), "{clerk.terms(petition)}: {standing}")
@@ -40,20 +39,19 @@ pub fn show_calendar(edit page: Page, year: Year) {
     }
 
     if sitting.ends_earache { notes.push("mender chosen") }
-    mark = if index == year.lunches.size { "next >" } else { "" }
-    page.line("  {mark.pad_end(7)}{day(index + 1)}{food.pad_end(37)}{notes.join(", ")}")
+    number = index + 1
+    mark = if number == year.sitting_number() { "next >" } else { "" }
+    page.line("  {mark.pad_end(7)}{day(number)}{food.pad_end(37)}{notes.join(", ")}")
   }
 }
 
-// `opened` is how many sittings have opened so far. Their seasons have already been announced.
-pub fn show_plan(edit page: Page, plan: Plan, opened: Int) {
+pub fn show_plan(edit page: Page, plan: Plan) {
   var rows = Page.new()
   for step, year in plan.years {
     if step > 0 { show_latest_lunch(edit rows, year) }
 
-    next = year.lunches.size + 1
-    if next > opened and not year.is_over() and year.sitting().season is some(season) {
-      show_seats(edit rows, next, season, year.chamber)
+    if year.unannounced_season() is some(season) {
+      show_seats(edit rows, year.sitting_number(), season, year.chamber)
     }
   }
 
@@ -92,7 +90,7 @@ fn show_seats(edit page: Page, sitting: Int, cause: Cause, chamber: Chamber) {
 // `year` is as the plan leaves it.
 fn conclusion(year: Year, obstacle: Obstacle?) -> Text {
   if year.is_over() { return "That would be the last lunch of the year." }
-  next = "sitting {clerk.dated(year.lunches.size + 1)}"
+  next = "sitting {clerk.dated(year.sitting_number())}"
   reach = match year.reach() {
     [only] => "only {only.name} would be within reach"
     several => "{clerk.names(several)} would be within reach"

@@ -3,7 +3,7 @@ import ./dishes { Dish }
 
 test "the list of petitions has each one's standing, terms and dates" {
   var page = Page.new()
-  list_petitions(edit page, year_after(all_six[..10]), 10)
+  list_petitions(edit page, year_after(all_six[..10]))
   expect page.lines[3..] == [
     "  Rumbles   18 seats or more: granted, with 21 seats",
     "            Presented at sitting 1 (March), due at 3 (May).",

@@ -16,7 +16,7 @@ fn show(page: Page) {
 fn play() {
   var game = Game.new(), input = io.stdin()
   show(game.welcome())
-  while not game.has_ended() {
+  while not game.has_ended {
     line = input.read_line()
     show(game.answer(if line is some(typed) { typed.utf8_lossy() } else { "quit" }))
   }

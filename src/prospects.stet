@@ -22,10 +22,9 @@ spec fn some_orders_grant(year: Year, petition: Petition) -> Bool {
   }
 }
 
-// `opened` is how many sittings have opened so far.
-pub fn standing(year: Year, opened: Int, petition: Petition) -> Standing {
+pub fn standing(year: Year, petition: Petition) -> Standing {
   spec is_settled = year.lunches.size >= petition.due
-  spec is_pending = not is_settled and opened >= petition.presented
+  spec is_pending = not is_settled and year.has_opened(petition.presented)
 
   claim (result == :granted) == year.met_terms(petition)
   claim (result == :missed) == (is_settled and not year.met_terms(petition))
@@ -36,7 +35,7 @@ pub fn standing(year: Year, opened: Int, petition: Petition) -> Standing {
     return if tally.is_enough() { :granted } else { :missed }
   }
 
-  if opened < petition.presented { return :to_come }
+  if not year.has_opened(petition.presented) { return :to_come }
   if can_grant(year, petition) { :open } else { :out_of_reach }
 }
 

@@ -1,7 +1,7 @@
-import ./chairs { all_six, pippins_tie, spelled, year_after, year_of }
+import ./chairs { all_six, pippins_tie, sitting_after, spelled, year_after, year_of }
 
 fn in_recess(lunches: [Dish], petition: Petition) -> Standing {
-  standing(year_after(lunches), lunches.size, petition)
+  standing(year_after(lunches), petition)
 }
 
 test in_recess {
@@ -18,7 +18,7 @@ test in_recess {
 }
 
 fn in_a_year_of_noodles(sitting: Int, petition: Petition) -> Standing {
-  standing(year_after(year_of([:noodles]).lunches[..sitting - 1]), sitting, petition)
+  standing(sitting_after(year_of([:noodles]).lunches[..sitting - 1]), petition)
 }
 
 // Yogurt is on three of the Dollops' four menus, but no order leads to it.

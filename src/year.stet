@@ -1,4 +1,12 @@
-// The state of a game, which moves on by one sitting for each order that the chair gives.
+// Where the year stands, and how it moves on.
+//
+// Each sitting is awaited in a recess, is opened, and ends with its vote. Sittings are numbered
+// from 1, as they are on the screen. The current sitting is the one whose vote is next, open or
+// not.
+//
+// A sitting's season changes the seats straight after the lunch before it, so that the coming vote
+// can be studied in the recess. But it's only announced as the sitting opens. Until then, whatever
+// shows those seats has to account for the `unannounced_season`.
 import ./calendar { Sitting, sittings }
 import ./chamber { Cause, Chamber, Change, seats_due }
 import ./dishes { Dish }
@@ -10,13 +18,15 @@ import ./vote { Vote, is_whole_order }
 pub const motes_to_mend = 10
 
 pub type Year {
-  pub readonly chamber: Chamber,
-  pub readonly lunches: List<Dish> = [],
+  pub readonly chamber: Chamber,  // The seats for the next vote, its season included.
+  pub readonly lunches: List<Dish> = [],  // What Wren has eaten, one for each vote so far.
   pub readonly after_lunch: List<Chamber> = [],  // The seats as each lunch left them.
-  pub readonly mender: Family? = none,           // Who helped Wren to feel better, once she does.
+  pub readonly mender: Family? = none,  // Who helped Wren to feel better, once she does.
+  pub readonly is_in_session: Bool = false,  // Whether the current sitting has opened.
 }
   claim @lunches.size <= sittings.size
   claim @after_lunch.size == @lunches.size
+  claim if @is_in_session { @lunches.size < sittings.size }
 
   // A lunch adds at most 6 seats and a season 3, so supposing a lunch can never overflow.
   claim every family: Family { @chamber.seats(family) <= 13 + 9 * @lunches.size }
@@ -31,11 +41,7 @@ pub type Year {
   claim (@mender is not none) == (@lunches.size >= 12)
 
 // Everything that followed from one order, for the player to be told.
-pub data Outcome {
-  vote: Vote,
-  lunch_changes: List<Change>,
-  season_changes: List<Change>,  // These come from the season that opens the next sitting, if any.
-}
+pub data Outcome { vote: Vote, lunch_changes: List<Change> }
 
 pub type BadOrder = not_on_menu(Dish) | repeated(Dish) | left_out(List<Dish>)
 
@@ -47,6 +53,38 @@ pub fn Year.sitting(self) -> Sitting {
   require not @is_over()
 
   sittings[@lunches.size]
+}
+
+pub fn Year.sitting_number(self) -> Int { @lunches.size + 1 }
+
+pub fn Year.has_opened(self, number: Int) -> Bool {
+  number < @sitting_number() or (number == @sitting_number() and @is_in_session)
+}
+
+// Returns the season that the seats include, if the player is still to be told of it.
+pub fn Year.unannounced_season(self) -> Cause? {
+  if @is_in_session or @is_over() { none } else { sittings[@lunches.size].season }
+}
+
+// Returns how the seats have changed since the latest lunch, which is the season's doing.
+pub fn Year.season_changes(self) -> List<Change> {
+  fed = @after_lunch.last() else return []  // The first sitting has no season.
+  Family.all.map(family => Change {
+    family,
+    before: fed.seats(family),
+    after: @chamber.seats(family),
+  })
+}
+
+// Whether nothing differs but that the current sitting has opened.
+pub spec fn Year.is_opening_of(self, earlier: Year) -> Bool {
+  not earlier.is_over() and identical(self, Year { ..earlier, is_in_session: true })
+}
+
+pub fn Year.open_sitting(edit self) {
+  require not @is_over()
+
+  @is_in_session = true
 }
 
 pub spec fn Year.can_be_led_to(self, dish: Dish) -> Bool {
@@ -179,17 +217,20 @@ pub fn Year.sit(edit self, order: [Dish]) -> Outcome {
 
   // The changes that are reported lead from the old seats, through lunch, to the new ones.
   claim if succeeds {
-    result.lunch_changes.size == 6
-      and result.season_changes.size == if next_season(old self) is none { 0 } else { 6 }
+    result.lunch_changes.size == 6 and @season_changes().size == 6
   }
 
   claim if succeeds {
     every family: Family {
       fed = seats_after_lunch(old self, result.vote.winner, family)
       result.lunch_changes[Int(family)].goes(family, (old @chamber).seats(family), fed)
-        and (next_season(old self) is none
-          or result.season_changes[Int(family)].goes(family, fed, @chamber.seats(family)))
+        and @season_changes()[Int(family)].goes(family, fed, @chamber.seats(family))
     }
+  }
+
+  // A recess follows, with the next season still to be announced.
+  claim if succeeds {
+    not @is_in_session and @unannounced_season() == next_season(old self)
   }
 
   // The mender is chosen by the seats after the 12th lunch, and is never changed.
@@ -219,8 +260,8 @@ pub fn Year.sit(edit self, order: [Dish]) -> Outcome {
   claim if succeeds { self == (old self).after(result.vote.winner) }
 
   held = @rehearse(order)
-  (lunch_changes, season_changes) = @serve(held.winner)
-  Outcome { vote: held, lunch_changes, season_changes }
+  lunch_changes = @serve(held.winner)
+  Outcome { vote: held, lunch_changes }
 }
 
 // Returns the year as it would stand if this dish won the next vote.
@@ -235,8 +276,9 @@ pub fn Year.after(self, dish: Dish) -> Year {
   supposed
 }
 
-// Returns the changes from this lunch, and those from the next sitting's season.
-fn Year.serve(edit self, dish: Dish) -> (List<Change>, List<Change>) {
+// Ends the sitting with this lunch, and lets the next one's season act. Returns the lunch's
+// changes.
+fn Year.serve(edit self, dish: Dish) -> List<Change> {
   require not @is_over()
 
   ends_earache = sittings[@lunches.size].ends_earache
@@ -244,11 +286,11 @@ fn Year.serve(edit self, dish: Dish) -> (List<Change>, List<Change>) {
   if ends_earache { @mender = choose_mender(@chamber) }
   @lunches.push(dish)
   @after_lunch.push(@chamber)
+  @is_in_session = false
 
-  var season_changes = List<Change>()
   if sittings.get(@lunches.size) is some(next) and next.season is some(season) {
-    season_changes = @chamber.apply(season)
+    _ = @chamber.apply(season)
   }
 
-  (lunch_changes, season_changes)
+  lunch_changes
 }

@@ -63,6 +63,17 @@ test "any orders bring the year to its end, with Wren well" (numbers: [u8; 14]) 
 // `sit` applies the next sitting's season, so the first sitting can't have one.
 expect sittings[0].season is none
 
+test "a season is in the seats from the lunch before, and is unannounced until its sitting opens" {
+  var year = year_after(all_six[..10])
+  expect year.sitting_number() == 11 and year.has_opened(10) and not year.has_opened(11)
+  expect year.unannounced_season() == :medicine
+  expect year.season_changes().has(Change { family: :dollops, before: 7, after: 4 })
+
+  year.open_sitting()
+  expect year.sitting_number() == 11 and year.has_opened(11) and not year.has_opened(12)
+  expect year.unannounced_season() is none and year.chamber.seats(:dollops) == 4
+}
+
 fn rumbles_verdict(lunches: [Dish]) -> Tally? { year_after(lunches).verdict(:rumbles) }
 
 // In the second, the Rumbles had 19 seats in April.
