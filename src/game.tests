@@ -1,25 +1,23 @@
 import ./calendar { sittings }
 import ./chairs { all_six, order_for, order_numbered, pippins_tie, spelled, unwrapped, year_of }
+import ./conversation { Reply, first_sitting, game_after, get_lunch, recess_prompt, reply }
 import ./petitions { Petition }
 import ./pleas
 
-fn first_sitting() -> Game {
-  var game = Game.new()
-  _ = game.answer("")
-  game
-}
-
-fn first_reply(line: Str) -> Text {
+test "a bad order or an unknown family is refused, with the reason" {
   var game = first_sitting()
-  game.answer(line).lines[1]
+  (line, refusal) = each(
+    ("n p", "Point of order: you have left out lentils."),
+    ("n p p", "Point of order: you have named pears more than once."),
+    ("n p s", "Point of order: today's menu has no barley soup."),
+    ("why x", "No family answers to that name. Type why by itself to hear from them all."),
+  )
+  expect reply(edit game, line).lines == [refusal]
 }
 
-test first_reply {
-  "n p"   => "Point of order: you have left out lentils."
-  "n p p" => "Point of order: you have named pears more than once."
-  "n p s" => "Point of order: today's menu has no barley soup."
-  "n p l" => "Round 1: pears win."
-  "why x" => "No family answers to that name. Type why by itself to hear from them all."
+test "a whole order holds the vote" {
+  var game = first_sitting()
+  expect reply(edit game, "n p l").lines[0] == "Round 1: pears win."
 }
 
 test "nothing but a whole order changes the year" {
@@ -32,7 +30,7 @@ test "nothing but a whole order changes the year" {
 
 test "no vote is held before its rankings have been shown" {
   var game = Game.new()
-  expect game.answer("n p l").lines[1] == "The house isn't sitting just now."
+  expect reply(edit game, "n p l").lines == ["The house isn't sitting just now."]
   expect game == Game.new()
 }
 
@@ -40,14 +38,14 @@ test "between sittings, an order is refused" {
   var game = first_sitting()
   _ = game.answer("n p l")
   recess = copy game
-  expect game.answer("s n l y").lines[1] == "The house isn't sitting just now."
+  expect reply(edit game, "s n l y").lines == ["The house isn't sitting just now."]
   expect game == recess
 }
 
 test "between sittings, help and the rules can be read without going on" {
   var game = Game.new()
   (line, words) = each(("help", "See this list again."), ("rules", "Standing Orders"))
-  expect game.answer(line).lines.any(printed => printed.contains(words))
+  expect reply(edit game, line).lines.any(printed => printed.contains(words))
   expect game == Game.new()
 }
 
@@ -59,28 +57,28 @@ test "next does what Enter does" {
 
 test "any line gets an answer" (line: Text) {
   var game = first_sitting()
-  expect not game.answer(line).lines.is_empty()
+  expect reply(edit game, line) != Reply { lines: [], prompt: none }
 }
 
 test "a rehearsal shows the rounds that the real vote then has" {
   var game = first_sitting()
-  rehearsed = game.answer("try l n p").lines
-  expect game.answer("l n p").lines[..7] == rehearsed[..7]
+  rehearsed = reply(edit game, "try l n p").lines
+  expect reply(edit game, "l n p").lines[..6] == rehearsed[..6]
 }
 
 test "leaving after the last vote still brings the letter" {
   var game = Game { year: year_of([]) }
-  expect game.answer("quit").lines.has("Dear Wren,")
+  expect reply(edit game, "quit").lines.has("Dear Wren,")
   expect game.has_ended
 }
 
 test "why by itself gives every family's reasons" {
   var game = first_sitting()
-  printed = game.answer("why").lines
+  printed = reply(edit game, "why").lines
   family = each(Family.all)
   var own = Page.new()
   reasons.give_reasons(edit own, family, [:noodles, :pears, :lentils])
-  expect printed.join("\n").contains(own.lines.join("\n"))
+  expect ("\n" + printed.join("\n")).contains(own.lines.join("\n"))
 }
 
 test "each sitting has its own scene and speeches, and the story of the dish that won" (
@@ -88,7 +86,7 @@ test "each sitting has its own scene and speeches, and the story of the dish tha
 ) {
   var game = Game.new()
   for index, sitting in sittings {
-    opening = unwrapped(game.answer("").lines.join(" "))
+    opening = reply(edit game, "").words()
     expect opening.contains("{sitting.heading} ({index + 1} of 14)")
     expect opening.contains(unwrapped(sitting.scene))
     for (family, speech) in sitting.speeches {
@@ -96,28 +94,11 @@ test "each sitting has its own scene and speeches, and the story of the dish tha
     }
 
     order = clerk.names(order_numbered(game.year, numbers[index]))
-    outcome = unwrapped(game.answer(order).lines.join(" "))
+    outcome = reply(edit game, order).words()
     for (dish, story) in sitting.lunches {
       expect outcome.contains(unwrapped(story)) == (dish == game.year.lunches[index])
     }
   }
-}
-
-fn Game.reply(edit self, line: Str) -> Text { unwrapped(@answer(line).lines.join(" ")) }
-
-// Opens the next sitting and gets this lunch. Returns what was printed after the vote.
-fn Game.get(edit self, dish: Dish) -> Text {
-  _ = @answer("")
-  outcome = @reply(clerk.names(order_for(@year, [dish])))
-  expect @year.lunches.last() == dish
-  outcome
-}
-
-// Returns the game in the recess that follows these lunches.
-fn game_after(lunches: [Dish]) -> Game {
-  var game = Game.new()
-  for dish in lunches { _ = game.get(dish) }
-  game
 }
 
 test "a petition is presented with its plain terms" {
@@ -130,13 +111,14 @@ test "a petition is presented with its plain terms" {
     (10, "at least 4 seats for every family, counted after lunch at sitting 14 (March Again)."),
   )
   var game = game_after(all_six[..held])
-  expect game.reply("").contains("present a petition. It asks for {terms}")
+  expect reply(edit game, "").words().contains("present a petition. It asks for {terms}")
 }
 
 // What's said of a petition after the last of these lunches, as far as the family's answer.
 fn verdict_after(lunches: [Dish]) -> Text? {
   var game = game_after(lunches[..lunches.size - 1])
-  verdict = try game.get(lunches[lunches.size - 1]).cut_text("' petition, for ").1
+  verdict =
+    try get_lunch(edit game, lunches[lunches.size - 1]).words().cut_text("' petition, for ").1
   verdict.cut('.').0
 }
 
@@ -156,8 +138,8 @@ test "each family pleads once and answers once, in its own voice and on its own 
   var game = Game.new()
   lunches = each(all_six, year_of([:noodles]).lunches, pippins_tie + [:soup])
   for index, dish in lunches {
-    opening = game.reply("")
-    outcome = game.get(dish)
+    opening = reply(edit game, "").words()
+    outcome = get_lunch(edit game, dish).words()
     for petition in Petition.all {
       plea = "{petition.family.title}: {unwrapped(pleas.plea(petition))}"
       expect opening.contains(plea) == (index + 1 == petition.presented)
@@ -172,7 +154,7 @@ test "each family pleads once and answers once, in its own voice and on its own 
 
 test "the Standing Orders explain petitions" {
   var game = Game.new()
-  rules = game.reply("rules")
+  rules = reply(edit game, "rules").words()
   expect rules.contains("9. Each family presents one petition.")
   expect rules.contains("10. Until it's settled, a petition is open if some orders from here on")
 }
@@ -180,22 +162,22 @@ test "the Standing Orders explain petitions" {
 test "a petition is to come until its sitting opens" {
   (held, terms) = each((0, "18 seats or more"), (10, "at least 4 seats for every family"))
   var game = game_after(all_six[..held])
-  expect game.reply("petitions").contains("{terms}: to come")
+  expect reply(edit game, "petitions").words().contains("{terms}: to come")
   _ = game.answer("")
-  expect game.reply("petitions").contains("{terms}: open")
+  expect reply(edit game, "petitions").words().contains("{terms}: open")
 }
 
 test "a petition that's out of reach isn't missed until its due lunch" {
   var game = game_after(spelled("p s"))
-  expect game.reply("petitions").contains("18 seats or more: out of reach")
-  _ = game.get(:lentils)
-  expect game.reply("petitions").contains("18 seats or more: missed, with 17 seats")
+  expect reply(edit game, "petitions").words().contains("18 seats or more: out of reach")
+  _ = get_lunch(edit game, :lentils)
+  expect reply(edit game, "petitions").words().contains("18 seats or more: missed, with 17 seats")
 }
 
 test "a plan shows each step, and stops at a dish that's out of reach" {
   var game = first_sitting()
-  expect game.answer("plan n n n pears").lines == [
-    "",
+  plan = reply(edit game, "plan n n n pears")
+  expect plan.lines == [
     "The Clerk takes up a pencil. This is only supposing, and changes nothing.",
     "",
     "  Seats after                   Oodles Pippins Rumbles Dollops Brambles Motes",
@@ -206,15 +188,14 @@ test "a plan shows each step, and stops at a dish that's out of reach" {
     "",
     "The plan stops at sitting 4 (June), where pears would be on the menu but out",
     "of reach. There, only berries would be within reach.",
-    "",
-    "In what order, Chair? Name noodles, pears and lentils.",
   ]
+  expect plan.prompt == "In what order, Chair? Name noodles, pears and lentils."
   expect game == first_sitting()
 }
 
 test "a plan stops at once if its first dish is off the menu" {
   var game = first_sitting()
-  expect game.reply("plan soup").contains(unwrapped("""
+  expect reply(edit game, "plan soup").words().contains(unwrapped("""
     changes nothing. The plan stops at sitting 1 (March), where soup would be off the menu. There,
     noodles, pears and lentils would be within reach.
     """))
@@ -229,7 +210,7 @@ test "a bad plan is refused whole, with the reason" {
     (14, "plan n", "There are no votes left to plan for."),
   )
   var game = game_after(all_six[..held])
-  reply = game.reply(line)
+  reply = reply(edit game, line).words()
   expect reply.starts_with(reason) and not reply.contains("pencil")
 }
 
@@ -241,14 +222,16 @@ test "a plan shows a season only until it has been announced" {
     The Motes would do the mending.
     Then at sitting 13 (February), noodles, pears, lentils and yogurt would be within reach.
     """)
-  expect game.reply("plan soup soup").contains("Motes 11 January medicine 13 7 6 4 10 2 {steps}")
-  expect game.reply("").contains("Dollops 7 -> 4 halved by the medicine")
-  expect game.reply("plan soup soup").contains("Brambles Motes {steps}")
+  expect reply(edit game, "plan soup soup")
+    .words()
+    .contains("Motes 11 January medicine 13 7 6 4 10 2 {steps}")
+  expect reply(edit game, "").words().contains("Dollops 7 -> 4 halved by the medicine")
+  expect reply(edit game, "plan soup soup").words().contains("Brambles Motes {steps}")
 }
 
 test "one plan, made before the first sitting, foretells the year that grants all six" {
   var game = Game.new()
-  plan = game.reply("plan {clerk.names(all_six)}")
+  plan = reply(edit game, "plan {clerk.names(all_six)}").words()
   expect Petition.all.all(each => plan.contains("{each.family.title}' petition would be granted"))
   expect plan.contains("soup 9 11 4 2 7 10 The Motes would do the mending.")
   expect plan.contains("14 March Again cake 11 18 9 4 9 11")
@@ -259,34 +242,36 @@ test "looking ahead works in a sitting or a recess, and changes nothing" {
   var game = game_after(all_six[..each(0, 10, 14)])
   if not game.year.is_over() and each(true, false) { _ = game.answer("") }
   before = copy game
-  reply = game.reply(each("petitions", "calendar", "plan p", "plan s s", "plan", "plan toast"))
+  reply = reply(
+    edit game,
+    each("petitions", "calendar", "plan p", "plan s s", "plan", "plan toast"),
+  ).words()
   expect not reply.contains("isn't sitting") and game == before
 }
 
 test "after the last vote, all six petitions are settled" {
   var game = game_after(all_six)
-  expect game.reply("petitions").count(": granted, with") == 6
+  expect reply(edit game, "petitions").words().count(": granted, with") == 6
 }
 
 test "help lists the ways to look ahead" {
   var game = Game.new()
   command = each("petitions", "calendar", "plan")
-  expect game.answer("help").lines.any(line => line.starts_with("  {command} "))
+  expect reply(edit game, "help").lines.any(line => line.starts_with("  {command} "))
 }
 
-// What's printed in a recess, between the line that names the coming sitting and the prompt.
-fn Game.studied(edit self, line: Str, sitting: Str) -> List<Text> {
-  before = copy self
-  lines = @answer(line).lines
-  expect self == before
-  expect lines[..3] == ["", "The Clerk turns ahead to sitting {sitting}.", ""]
-  expect lines.last_items(2) == ["", "Press Enter to go on."]
-  copy lines[3..lines.size - 2]
+// Studying in a recess has to change nothing, and name the coming sitting. Returns what follows.
+fn studied(edit game: Game, line: Str, sitting: Str) -> List<Text> {
+  before = copy game
+  Reply { lines, prompt } = reply(edit game, line)
+  expect game == before and prompt == recess_prompt
+  expect lines[..2] == ["The Clerk turns ahead to sitting {sitting}.", ""]
+  copy lines[2..]
 }
 
 test "the first vote can be studied before its sitting opens" {
   var game = Game.new(), unstudied = Game.new()
-  expect game.studied("table", "1 (March)") == [
+  expect studied(edit game, "table", "1 (March)") == [
     "  Family  Seats  Ranking, best first (+ seats gained if that dish wins)",
     "  Oodles      9  noodles+6 > lentils+2 > pears",
     "  Pippins    13  pears+4   > noodles   > lentils",
@@ -297,19 +282,19 @@ test "the first vote can be studied before its sitting opens" {
     "",
     "The Clerk murmurs that they could be led to noodles, pears or lentils.",
   ]
-  expect game.studied("count", "1 (March)") == [
+  expect studied(edit game, "count", "1 (March)") == [
     "The Clerk counts heads, or what pass for them.",
     "  noodles would beat lentils  38 to 13",
     "  pears   would beat noodles  26 to 25",
     "  lentils would beat pears    38 to 13",
   ]
-  expect game.reply("petitions").contains("Rumbles 18 seats or more: to come")
-  expect game.answer("").lines == unstudied.answer("").lines
+  expect reply(edit game, "petitions").words().contains("Rumbles 18 seats or more: to come")
+  expect reply(edit game, "") == reply(edit unstudied, "")
 }
 
 test "an order that's tried between sittings has the same rounds at the vote" {
   var game = game_after([:pears])
-  expect game.studied("table", "2 (April)")[1..] == [
+  expect studied(edit game, "table", "2 (April)")[1..] == [
     "  Oodles      8  noodles+6 > lentils+2 > soup      > yogurt",
     "  Pippins    17  soup+2    > yogurt    > noodles   > lentils",
     "  Rumbles    15  lentils+4 > soup      > yogurt    > noodles",
@@ -320,7 +305,7 @@ test "an order that's tried between sittings has the same rounds at the vote" {
     "The Clerk murmurs that they could be led to soup, noodles, lentils or yogurt.",
   ]
 
-  trial = game.studied("try s y l n", "2 (April)")
+  trial = studied(edit game, "try s y l n", "2 (April)")
   expect trial == [
     "Round 1: soup wins.",
     "  soup     42  Oodles 8, Pippins 17, Rumbles 15, Motes 2",
@@ -336,20 +321,22 @@ test "an order that's tried between sittings has the same rounds at the vote" {
   ]
 
   _ = game.answer("")
-  expect game.answer("s y l n").lines[1..11] == trial[..10]
+  expect reply(edit game, "s y l n").lines[..10] == trial[..10]
   expect game.year.lunches == [:pears, :noodles]
 }
 
 test "between sittings, why gives the reasons for the coming dishes and nothing else" {
   var game = game_after([:pears])
-  expect game.studied("why motes", "2 (April)") == [
+  expect studied(edit game, "why motes", "2 (April)") == [
     "The Motes. They do the mending, and would rather you didn't look.",
     "  1. soup     (the barley has a sort of thread in it. it's what we darn with.)",
     "  2. noodles  (they sometimes come in broth. it's nice to be reminded.)",
     "  3. lentils  (they're small too.)",
     "  4. yogurt   (it's full of new people.)",
   ]
-  expect game.answer("why toast").lines[1] == first_reply("why toast")
+
+  var in_sitting = first_sitting()
+  expect reply(edit game, "why toast").lines == reply(edit in_sitting, "why toast").lines
 }
 
 test "between sittings, a bad trial is refused, and the menu is called by its month" {
@@ -360,18 +347,19 @@ test "between sittings, a bad trial is refused, and the menu is called by its mo
     ("try s s n l y", "you have named soup more than once"),
     ("try", "you have left out soup, noodles, lentils and yogurt"),
   )
-  expect game.studied(line, "2 (April)") == ["Point of order: {reason}."]
-  expect game.reply("s y l n") == "The house isn't sitting just now. Press Enter to go on."
-  expect game.reply("calendar").count(" had ") == 1
+  expect studied(edit game, line, "2 (April)") == ["Point of order: {reason}."]
+  expect reply(edit game, "s y l n")
+    == Reply { lines: ["The house isn't sitting just now."], prompt: recess_prompt }
+  expect reply(edit game, "calendar").words().count(" had ") == 1
 }
 
 test "studying shows when every order would end in the same dish" {
   var game = game_after(spelled("n n n"))
-  rankings = game.studied("table", "4 (June)")
+  rankings = studied(edit game, "table", "4 (June)")
   expect rankings[1..7].map(row => row[12..15].trim()).join(" ") == "27 8 8 2 5 1"
   expect rankings.last() == "The Clerk sighs. With these seats, every order ends in berries."
 
-  trial = game.studied("try b s p l", "4 (June)")
+  trial = studied(edit game, "try b s p l", "4 (June)")
   for index, (ayes, noes) in [(32, 19), (32, 19), (40, 11)] {
     expect trial[3 * index] == "Round {index + 1}: berries win."
     expect trial[3 * index + 1][10..13] == " {ayes}" and trial[3 * index + 2][10..13] == " {noes}"
@@ -382,19 +370,21 @@ test "after the last vote there's nothing to study, and Enter still brings the s
   var game = game_after(all_six)
   var unstudied = copy game
   for line in ["table", "count", "why", "why motes", "try s n p l c", "try", "try y"] {
-    expect game.reply(line) == "There are no votes left to study. Press Enter to go on."
+    expect reply(edit game, line)
+      == Reply { lines: ["There are no votes left to study."], prompt: recess_prompt }
   }
 
-  expect game.reply("s n p l c") == "The house isn't sitting just now. Press Enter to go on."
-  written = game.answer("").lines
-  expect written.has("Dear Wren,") and written == unstudied.answer("").lines
+  expect reply(edit game, "s n p l c")
+    == Reply { lines: ["The house isn't sitting just now."], prompt: recess_prompt }
+  written = reply(edit game, "").lines
+  expect written.has("Dear Wren,") and written == reply(edit unstudied, "").lines
 }
 
 test "a coming season is explained before any number that depends on it" {
   var game = game_after(all_six[..10])
   line = each("table", "count", "try s n p y")
-  studied = game.studied(line, "11 (January)")
-  expect studied[..9] == [
+  in_recess = studied(edit game, line, "11 (January)")
+  expect in_recess[..9] == [
     "The season will change the seats before that vote. The Clerk allows for it:",
     "",
     "  Oodles     25 -> 13  halved by the medicine",
@@ -406,33 +396,22 @@ test "a coming season is explained before any number that depends on it" {
     "",
   ]
 
-  expect game.reply("").contains("Dollops 7 -> 4 halved by the medicine")
-  in_sitting = game.answer(line).lines
-  expect studied[9..] == in_sitting[1..in_sitting.size - 2]
+  expect reply(edit game, "").words().contains("Dollops 7 -> 4 halved by the medicine")
+  expect in_recess[9..] == reply(edit game, line).lines
 }
 
 test "an answer that shows no seats leaves the season out" {
   var game = game_after(all_six[..10])
-  expect game.studied("why motes", "11 (January)")[0].starts_with("The Motes.")
-  expect game.studied("try c", "11 (January)") == ["Point of order: January's menu has no cake."]
+  expect studied(edit game, "why motes", "11 (January)")[0].starts_with("The Motes.")
+  expect studied(edit game, "try c", "11 (January)")
+    == ["Point of order: January's menu has no cake."]
 }
 
 test "the welcome and help say what works between sittings" {
   var game = Game.new()
-  said = unwrapped(each(game.welcome().lines, game.answer("help").lines).join(" "))
+  said = unwrapped(each(game.welcome().lines, reply(edit game, "help").lines).join(" "))
   expect said.contains("Between sittings, you can do all of this except hold the vote.")
   expect said.contains("Study the coming vote with table, count, try and why")
-}
-
-// The seats in each row of a plan that's typed before the first sitting, and then its verdicts.
-fn first_plan(line: Str) -> List<Text> {
-  var game = Game.new()
-  game.answer(line).lines.filter_map(printed => {
-    words = printed.words().list()
-    if printed.contains("' petition would be") { return unwrapped(printed) }
-    _ = try words.last()?.to_int()
-    words.last_items(6).join(" ")
-  })
 }
 
 test "a plan that has a shortened barley beside soup is refused whole" {
@@ -445,11 +424,12 @@ test "a plan that has a shortened barley beside soup is refused whole" {
     "plan lentils bar. soup",
     "plan soup bar soup",
   )
-  expect game.reply(line) == unwrapped("""
+  refusal = reply(edit game, line)
+  expect refusal.words() == unwrapped("""
     The Clerk can't tell if that's one soup or two. For one lunch of soup, write barley soup in
-    full, or just soup. Press Enter to go on.
+    full, or just soup.
     """)
-  expect game == Game.new()
+  expect refusal.prompt == recess_prompt and game == Game.new()
 }
 
 test "barley and soup side by side are one lunch, and so is either by itself" {
@@ -459,19 +439,24 @@ test "barley and soup side by side are one lunch, and so is either by itself" {
     "plan lentils barley s lentils",
     "plan lentils bar lentils",
   )
-  expect first_plan(line) == [
-    "11 11 17 4 7 2",
-    "9 13 15 3 6 6",
-    "11 11 19 2 5 5",
-    "The Rumbles' petition would be granted, with 19 seats.",
-  ]
+  var game = Game.new()
+  expect reply(edit game, line).words().contains(unwrapped("""
+    Brambles Motes
+    1 March lentils 11 11 17 4 7 2
+    2 April soup 9 13 15 3 6 6
+    3 May lentils 11 11 19 2 5 5
+    The Rumbles' petition would be granted, with 19 seats.
+    Then at sitting 4
+    """))
 }
 
 test "b beside soup is berries, and then soup" {
   var game = Game.new()
-  expect first_plan("plan pears b soup") == ["8 17 15 4 7 2"]
-  expect game.reply("plan pears b soup")
-    .contains("The plan stops at sitting 2 (April), where berries would be off the menu.")
+  expect reply(edit game, "plan pears b soup").words().contains(unwrapped("""
+    Brambles Motes
+    1 March pears 8 17 15 4 7 2
+    The plan stops at sitting 2 (April), where berries would be off the menu.
+    """))
 }
 
 test "barley and soup that are kept apart are a lunch each" {
@@ -483,17 +468,20 @@ test "barley and soup that are kept apart are a lunch each" {
     "plan pears bar then s",
     "plan pears barley soup soup",
   )
-  expect first_plan(line) == [
-    "8 17 15 4 7 2",
-    "7 19 13 3 6 6",
-    "6 21 11 2 5 10",
-    "The Rumbles' petition would be missed, with 11 seats.",
-  ]
+  var game = Game.new()
+  expect reply(edit game, line).words().contains(unwrapped("""
+    Brambles Motes
+    1 March pears 8 17 15 4 7 2
+    2 April soup 7 19 13 3 6 6
+    3 May soup 6 21 11 2 5 10
+    The Rumbles' petition would be missed, with 11 seats.
+    Then at sitting 4
+    """))
 }
 
 test "barley then soup plans the two soups that the Motes need in January" {
   var game = game_after(spelled("p l p s b b n c n y"))
-  expect game.reply("plan barley then soup").contains(unwrapped("""
+  expect reply(edit game, "plan barley then soup").words().contains(unwrapped("""
     11 January medicine 13 7 6 4 10 2
     11 January soup 11 9 5 3 8 6
     12 Late January soup 9 11 4 2 7 10
@@ -506,12 +494,15 @@ test "an order or a trial names soup once only if barley and soup are side by si
   _ = game.answer("")
   before = copy game
   verb = each("", "try ")
-  expect game.reply("{verb}barley then soup n l y")
+  expect reply(edit game, "{verb}barley then soup n l y")
+    .words()
     .starts_with("Point of order: you have named soup more than once.")
-  expect game.reply("{verb}bar soup n l y").contains("For one lunch of soup, write barley soup")
+  expect reply(edit game, "{verb}bar soup n l y")
+    .words()
+    .contains("For one lunch of soup, write barley soup")
   expect game == before
 
-  expect game.reply("barley soup then n then l then y").contains(unwrapped("""
+  expect reply(edit game, "barley soup then n then l then y").words().contains(unwrapped("""
     Round 3: yogurt wins.
     lentils 25 Oodles 8, Rumbles 15, Motes 2
     yogurt 28 Pippins 17, Dollops 4, Brambles 7
@@ -524,27 +515,28 @@ test "q is refused at no cost, before, during or after a sitting, and after the 
   var game = game_after(all_six[..held])
   if is_sitting { _ = game.answer("") }
   before = copy game
-  refusal = game.answer(each("q", "Q", " q. ")).lines
+  refusal = reply(edit game, each("q", "Q", " q. ")).lines
   expect game == before
-  expect refusal[1] == "The Clerk won't adjourn for one letter. Type quit to leave."
-  expect refusal.size == 4  // There's only the prompt after it.
+  expect refusal == ["The Clerk won't adjourn for one letter. Type quit to leave."]
 }
 
 test "quit and exit adjourn the house at once" {
   var game = each(Game.new(), first_sitting(), game_after([:pears]))
-  expect game.reply(each("quit", "exit", "EXIT")).starts_with("The house is adjourned.")
+  expect reply(edit game, each("quit", "exit", "EXIT"))
+    .words()
+    .starts_with("The house is adjourned.")
   expect game.has_ended
 }
 
 test "after the last vote and a q, Enter, quit or exit still brings the letter" {
   var game = game_after(all_six)
-  expect not game.answer("q").lines.has("Dear Wren,")
-  expect game.answer(each("", "quit", "exit")).lines.has("Dear Wren,")
+  expect not reply(edit game, "q").lines.has("Dear Wren,")
+  expect reply(edit game, each("", "quit", "exit")).lines.has("Dear Wren,")
 }
 
 test "help says that exit leaves too" {
   var game = Game.new()
-  expect game.reply("help").contains("quit, or exit Leave. The year isn't saved.")
+  expect reply(edit game, "help").words().contains("quit, or exit Leave. The year isn't saved.")
 }
 
 test "a year reads word for word the same with refused lines at every turn" {
@@ -553,7 +545,7 @@ test "a year reads word for word the same with refused lines at every turn" {
   while not game.has_ended {
     for line in refused { _ = game.answer(line) }
     next = if game.year.is_in_session { clerk.names(game.year.sitting().menu()) } else { "" }
-    expect game.answer(next).lines == undisturbed.answer(next).lines
+    expect reply(edit game, next) == reply(edit undisturbed, next)
   }
 
   expect game.year.is_over()
@@ -561,39 +553,44 @@ test "a year reads word for word the same with refused lines at every turn" {
 
 test "during a sitting, Enter and next only ask for the order again" {
   var game = first_sitting()
-  expect game.answer(each("", "next")).lines
-    == ["", "In what order, Chair? Name noodles, pears and lentils."]
+  expect reply(edit game, each("", "next"))
+    == Reply { lines: [], prompt: "In what order, Chair? Name noodles, pears and lentils." }
 }
 
 test "a question mark prints just what help does" {
   var game = each(Game.new(), first_sitting())
-  expect game.answer("?").lines == game.answer("help").lines
+  expect reply(edit game, "?") == reply(edit game, "help")
 }
 
 test "a near miss of a command is refused, but fillers and full stops are ignored" {
   var game = each(Game.new(), first_sitting())
-  expect game.reply(each("quit now", "why?", "why motes oodles")).starts_with(
-    "The Clerk can't find that among the dishes or the commands. Type help for a list."
-  )
+  expect reply(edit game, each("quit now", "why?", "why motes oodles"))
+    .words()
+    .starts_with(
+      "The Clerk can't find that among the dishes or the commands. Type help for a list."
+    )
   expect not game.has_ended
-  expect game.reply("then quit.").starts_with("The house is adjourned.")
+  expect reply(edit game, "then quit.").words().starts_with("The house is adjourned.")
   expect game.has_ended
 }
 
 test "the earlier of two slips is the one named" {
   var game = Game.new()
-  expect game.reply("plan toast bar soup").starts_with("That plan has a word that isn't a dish.")
-  expect game.reply("plan bar soup toast")
+  expect reply(edit game, "plan toast bar soup")
+    .words()
+    .starts_with("That plan has a word that isn't a dish.")
+  expect reply(edit game, "plan bar soup toast")
+    .words()
     .starts_with("The Clerk can't tell if that's one soup or two.")
 }
 
 test "a line that can't be read gets the same refusal after the last vote" {
   var game = game_after(all_six), unplayed = Game.new()
   for line in ["why toast", "try toast", "plan toast", "plan bar soup"] {
-    expect game.answer(line).lines == unplayed.answer(line).lines
+    expect reply(edit game, line) == reply(edit unplayed, line)
   }
 
-  expect game.answer("next").lines.has("Dear Wren,")
+  expect reply(edit game, "next").lines.has("Dear Wren,")
 }
 
 test "a plan that stops at once has a row only for a season that's still to be announced" {
@@ -604,7 +601,7 @@ test "a plan that stops at once has a row only for a season that's still to be a
     The plan stops at sitting 5 (July), where soup would be off the menu. There, noodles, pears,
     lentils and berries would be within reach.
     """)
-  expect game.reply("plan soup").starts_with("{pencil} {rows} {stop}")
+  expect reply(edit game, "plan soup").words().starts_with("{pencil} {rows} {stop}")
   _ = game.answer("")
-  expect game.reply("plan soup").starts_with("{pencil} {stop}")
+  expect reply(edit game, "plan soup").words().starts_with("{pencil} {stop}")
 }
