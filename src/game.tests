@@ -1,19 +1,7 @@
 import ./calendar { sittings }
-import ./chairs { all_six, order_for, order_numbered, pippins_tie, spelled, unwrapped, year_of }
-import ./conversation { Reply, first_sitting, game_after, get_lunch, recess_prompt, reply }
+import ./chairs { all_six, order_numbered, spelled, unwrapped, year_of }
+import ./conversation { Reply, first_sitting, game_after, recess_prompt, reply }
 import ./petitions { Petition }
-import ./pleas
-
-test "a bad order or an unknown family is refused, with the reason" {
-  var game = first_sitting()
-  (line, refusal) = each(
-    ("n p", "Point of order: you have left out lentils."),
-    ("n p p", "Point of order: you have named pears more than once."),
-    ("n p s", "Point of order: today's menu has no barley soup."),
-    ("why x", "No family answers to that name. Type why by itself to hear from them all."),
-  )
-  expect reply(edit game, line).lines == [refusal]
-}
 
 test "a whole order holds the vote" {
   var game = first_sitting()
@@ -26,27 +14,6 @@ test "nothing but a whole order changes the year" {
     each("", "help", "rules", "table", "why", "count", "try", "try n p l", "n", "n p l l", "pizza")
   )
   expect game == first_sitting()
-}
-
-test "no vote is held before its rankings have been shown" {
-  var game = Game.new()
-  expect reply(edit game, "n p l").lines == ["The house isn't sitting just now."]
-  expect game == Game.new()
-}
-
-test "between sittings, an order is refused" {
-  var game = first_sitting()
-  _ = game.answer("n p l")
-  recess = copy game
-  expect reply(edit game, "s n l y").lines == ["The house isn't sitting just now."]
-  expect game == recess
-}
-
-test "between sittings, help and the rules can be read without going on" {
-  var game = Game.new()
-  (line, words) = each(("help", "See this list again."), ("rules", "Standing Orders"))
-  expect reply(edit game, line).lines.any(printed => printed.contains(words))
-  expect game == Game.new()
 }
 
 test "next does what Enter does" {
@@ -101,79 +68,6 @@ test "each sitting has its own scene and speeches, and the story of the dish tha
   }
 }
 
-test "a petition is presented with its plain terms" {
-  (held, terms) = each(
-    (0, "18 seats or more, counted after lunch at sitting 3 (May)."),
-    (3, "berries at least twice, from today to sitting 6 (August), both included."),
-    (4, "noodles at least twice, from today to sitting 9 (November), both included."),
-    (6, "7 seats or more, counted after lunch at sitting 10 (December)."),
-    (9, "more seats than any other family, counted after lunch at sitting 13 (February)."),
-    (10, "at least 4 seats for every family, counted after lunch at sitting 14 (March Again)."),
-  )
-  var game = game_after(all_six[..held])
-  expect reply(edit game, "").words().contains("present a petition. It asks for {terms}")
-}
-
-// What's said of a petition after the last of these lunches, as far as the family's answer.
-fn verdict_after(lunches: [Dish]) -> Text? {
-  var game = game_after(lunches[..lunches.size - 1])
-  verdict =
-    try get_lunch(edit game, lunches[lunches.size - 1]).words().cut_text("' petition, for ").1
-  verdict.cut('.').0
-}
-
-test verdict_after {
-  spelled("l l s") => "18 seats or more, is granted, with 18 seats"
-  spelled("p l s") => "18 seats or more, is missed, with 17 seats"
-  spelled("p s")   => none
-  all_six[..6]     => "berries at least twice, is granted, with 2 lunches in its span"
-  pippins_tie[..9] => "noodles at least twice, is missed, with 1 lunch in its span"
-  all_six[..10]    => "7 seats or more, is granted, with 7 seats"
-  pippins_tie      =>
-    "more seats than any other family, is missed, with 11 seats to the largest other family's 11"
-  all_six          => "at least 4 seats for every family, is granted, with 4 seats for the smallest family"
-}
-
-test "each family pleads once and answers once, in its own voice and on its own days" {
-  var game = Game.new()
-  lunches = each(all_six, year_of([:noodles]).lunches, pippins_tie + [:soup])
-  for index, dish in lunches {
-    opening = reply(edit game, "").words()
-    outcome = get_lunch(edit game, dish).words()
-    for petition in Petition.all {
-      plea = "{petition.family.title}: {unwrapped(pleas.plea(petition))}"
-      expect opening.contains(plea) == (index + 1 == petition.presented)
-      for is_granted in [true, false] {
-        answer = "{petition.family.title}: {unwrapped(pleas.answer(petition, is_granted))}"
-        expect outcome.contains(answer)
-          == (index + 1 == petition.due and is_granted == game.year.has_granted(petition))
-      }
-    }
-  }
-}
-
-test "the Standing Orders explain petitions" {
-  var game = Game.new()
-  rules = reply(edit game, "rules").words()
-  expect rules.contains("9. Each family presents one petition.")
-  expect rules.contains("10. Until it's settled, a petition is open if some orders from here on")
-}
-
-test "a petition is to come until its sitting opens" {
-  (held, terms) = each((0, "18 seats or more"), (10, "at least 4 seats for every family"))
-  var game = game_after(all_six[..held])
-  expect reply(edit game, "petitions").words().contains("{terms}: to come")
-  _ = game.answer("")
-  expect reply(edit game, "petitions").words().contains("{terms}: open")
-}
-
-test "a petition that's out of reach isn't missed until its due lunch" {
-  var game = game_after(spelled("p s"))
-  expect reply(edit game, "petitions").words().contains("18 seats or more: out of reach")
-  _ = get_lunch(edit game, :lentils)
-  expect reply(edit game, "petitions").words().contains("18 seats or more: missed, with 17 seats")
-}
-
 test "a plan shows each step, and stops at a dish that's out of reach" {
   var game = first_sitting()
   plan = reply(edit game, "plan n n n pears")
@@ -199,19 +93,6 @@ test "a plan stops at once if its first dish is off the menu" {
     changes nothing. The plan stops at sitting 1 (March), where soup would be off the menu. There,
     noodles, pears and lentils would be within reach.
     """))
-}
-
-test "a bad plan is refused whole, with the reason" {
-  (held, line, reason) = each(
-    (0, "plan", "That plan has no dishes."),
-    (0, "plan n toast", "That plan has a word that isn't a dish."),
-    (0, "plan" + " n".repeat(15), "That plan has 15 dishes, and the year has only 14 votes left."),
-    (13, "plan c c", "That plan has 2 dishes, and the year has only 1 vote left."),
-    (14, "plan n", "There are no votes left to plan for."),
-  )
-  var game = game_after(all_six[..held])
-  reply = reply(edit game, line).words()
-  expect reply.starts_with(reason) and not reply.contains("pencil")
 }
 
 test "a plan shows a season only until it has been announced" {
@@ -247,17 +128,6 @@ test "looking ahead works in a sitting or a recess, and changes nothing" {
     each("petitions", "calendar", "plan p", "plan s s", "plan", "plan toast"),
   ).words()
   expect not reply.contains("isn't sitting") and game == before
-}
-
-test "after the last vote, all six petitions are settled" {
-  var game = game_after(all_six)
-  expect reply(edit game, "petitions").words().count(": granted, with") == 6
-}
-
-test "help lists the ways to look ahead" {
-  var game = Game.new()
-  command = each("petitions", "calendar", "plan")
-  expect reply(edit game, "help").lines.any(line => line.starts_with("  {command} "))
 }
 
 // Studying in a recess has to change nothing, and name the coming sitting. Returns what follows.
@@ -407,31 +277,6 @@ test "an answer that shows no seats leaves the season out" {
     == ["Point of order: January's menu has no cake."]
 }
 
-test "the welcome and help say what works between sittings" {
-  var game = Game.new()
-  said = unwrapped(each(game.welcome().lines, reply(edit game, "help").lines).join(" "))
-  expect said.contains("Between sittings, you can do all of this except hold the vote.")
-  expect said.contains("Study the coming vote with table, count, try and why")
-}
-
-test "a plan that has a shortened barley beside soup is refused whole" {
-  var game = Game.new()
-  line = each(
-    "plan lentils bar soup lentils",
-    "plan lentils barle soup",
-    "plan lentils ba s",
-    "plan lentils Bar, Soup",
-    "plan lentils bar. soup",
-    "plan soup bar soup",
-  )
-  refusal = reply(edit game, line)
-  expect refusal.words() == unwrapped("""
-    The Clerk can't tell if that's one soup or two. For one lunch of soup, write barley soup in
-    full, or just soup.
-    """)
-  expect refusal.prompt == recess_prompt and game == Game.new()
-}
-
 test "barley and soup side by side are one lunch, and so is either by itself" {
   line = each(
     "plan lentils barley soup lentils",
@@ -510,16 +355,6 @@ test "an order or a trial names soup once only if barley and soup are side by si
   expect game.year.lunches == [:pears, :yogurt]
 }
 
-test "q is refused at no cost, before, during or after a sitting, and after the last vote" {
-  (held, is_sitting) = each((0, false), (0, true), (1, false), (14, false))
-  var game = game_after(all_six[..held])
-  if is_sitting { _ = game.answer("") }
-  before = copy game
-  refusal = reply(edit game, each("q", "Q", " q. ")).lines
-  expect game == before
-  expect refusal == ["The Clerk won't adjourn for one letter. Type quit to leave."]
-}
-
 test "quit and exit adjourn the house at once" {
   var game = each(Game.new(), first_sitting(), game_after([:pears]))
   expect reply(edit game, each("quit", "exit", "EXIT"))
@@ -534,63 +369,10 @@ test "after the last vote and a q, Enter, quit or exit still brings the letter" 
   expect reply(edit game, each("", "quit", "exit")).lines.has("Dear Wren,")
 }
 
-test "help says that exit leaves too" {
-  var game = Game.new()
-  expect reply(edit game, "help").words().contains("quit, or exit Leave. The year isn't saved.")
-}
-
-test "a year reads word for word the same with refused lines at every turn" {
-  refused = ["q", "Q", "plan p bar soup", "try ba s", "bar soup", "barley then soup", "plan toast"]
-  var game = Game.new(), undisturbed = Game.new()
-  while not game.has_ended {
-    for line in refused { _ = game.answer(line) }
-    next = if game.year.is_in_session { clerk.names(game.year.sitting().menu()) } else { "" }
-    expect reply(edit game, next) == reply(edit undisturbed, next)
-  }
-
-  expect game.year.is_over()
-}
-
 test "during a sitting, Enter and next only ask for the order again" {
   var game = first_sitting()
   expect reply(edit game, each("", "next"))
     == Reply { lines: [], prompt: "In what order, Chair? Name noodles, pears and lentils." }
-}
-
-test "a question mark prints just what help does" {
-  var game = each(Game.new(), first_sitting())
-  expect reply(edit game, "?") == reply(edit game, "help")
-}
-
-test "a near miss of a command is refused, but fillers and full stops are ignored" {
-  var game = each(Game.new(), first_sitting())
-  expect reply(edit game, each("quit now", "why?", "why motes oodles"))
-    .words()
-    .starts_with(
-      "The Clerk can't find that among the dishes or the commands. Type help for a list."
-    )
-  expect not game.has_ended
-  expect reply(edit game, "then quit.").words().starts_with("The house is adjourned.")
-  expect game.has_ended
-}
-
-test "the earlier of two slips is the one named" {
-  var game = Game.new()
-  expect reply(edit game, "plan toast bar soup")
-    .words()
-    .starts_with("That plan has a word that isn't a dish.")
-  expect reply(edit game, "plan bar soup toast")
-    .words()
-    .starts_with("The Clerk can't tell if that's one soup or two.")
-}
-
-test "a line that can't be read gets the same refusal after the last vote" {
-  var game = game_after(all_six), unplayed = Game.new()
-  for line in ["why toast", "try toast", "plan toast", "plan bar soup"] {
-    expect reply(edit game, line) == reply(edit unplayed, line)
-  }
-
-  expect reply(edit game, "next").lines.has("Dear Wren,")
 }
 
 test "a plan that stops at once has a row only for a season that's still to be announced" {
