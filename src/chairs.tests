@@ -29,9 +29,9 @@ pub fn year_of(wishes: [Dish]) -> Year {
 // Returns just the words, however they were laid out.
 pub fn unwrapped(text: Str) -> Text { text.replace(" / ", " ").words().list().join(" ") }
 
-// Plays these lunches from the first sitting on. Each has to be within reach.
-pub fn year_after(lunches: [Dish]) -> Year {
-  var year = Year.new()
+// Plays these lunches from `start` on. Each has to be within reach.
+pub fn year_after(lunches: [Dish], start: Year = Year.new()) -> Year {
+  var year = start
   for dish in lunches { expect year.sit(order_for(year, [dish])).vote.winner == dish }
   year
 }

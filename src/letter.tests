@@ -1,21 +1,21 @@
-import ./chairs { all_six, order_for, order_numbered, pippins_tie, unwrapped, year_after, year_of }
+import ./chairs { all_six, order_numbered, pippins_tie, spelled, unwrapped, year_after, year_of }
 
 expect lunches_asked_for([:cake, :soup, :pears, :soup, :pears, :soup])
   == "barley soup 3 times, pears twice and cake once"
 
-fn letter_after(wishes: [Dish]) -> Text {
+fn letter_of(year: Year) -> Text {
   var page = Page.new()
-  write(edit page, year_of(wishes))
-  page.lines.join(" ")
+  write(edit page, year)
+  page.lines.join("\n")
 }
 
 test "the letter remembers who did the mending" {
-  expect letter_after([:soup]).contains("It was the Motes who mended")
-  expect letter_after([:noodles]).contains("It was the Oodles who mended")
+  expect unwrapped(letter_of(year_of([:soup]))).contains("It was the Motes who mended")
+  expect unwrapped(letter_of(year_of([:noodles]))).contains("It was the Oodles who mended")
 }
 
 test "the letter is just as fond, whichever dish the chair favored" {
-  letter = letter_after([each(Dish.all)])
+  letter = unwrapped(letter_of(year_of([each(Dish.all)])))
   expect letter.contains("it was all delicious") and letter.contains("With love")
   expect Family.all.all(family => letter.contains("{family.title}:"))
 }
@@ -30,10 +30,9 @@ test fortune {
 }
 
 test "each family's part goes by the seats that it ends with" (numbers: [u8; 14]) {
-  var year = Year.new(), page = Page.new()
+  var year = Year.new()
   for number in numbers { _ = year.sit(order_numbered(year, number)) }
-  write(edit page, year)
-  letter = unwrapped(page.lines.join(" "))
+  letter = unwrapped(letter_of(year))
   for family in Family.all {
     seats = year.chamber.seats(family)
     band: Fortune = if seats <= 4 { :few } else if seats <= 13 { :comfortable } else { :crowded }
@@ -47,34 +46,9 @@ test "a family has something different to say in each band" {
 }
 
 test "Pippins who have lost a seat over the year don't send out for more chairs" {
-  lunches: List<Dish> = [
-    :lentils,
-    :lentils,
-    :lentils,
-    :lentils,
-    :berries,
-    :berries,
-    :yogurt,
-    :cake,
-    :yogurt,
-    :lentils,
-    :pears,
-    :soup,
-    :pears,
-    :lentils,
-  ]
-  var year = Year.new(), page = Page.new()
-  for dish in lunches { _ = year.sit(order_for(year, [dish])) }
+  year = year_after(spelled("l l l l b b y c y l p s p l"))
   expect year.chamber.seats(:pippins) == Family.pippins.first_seats - 1
-
-  write(edit page, year)
-  expect not unwrapped(page.lines.join(" ")).contains("more chairs")
-}
-
-fn letter_of(year: Year) -> Text {
-  var page = Page.new()
-  write(edit page, year)
-  page.lines.join("\n")
+  expect not unwrapped(letter_of(year)).contains("more chairs")
 }
 
 test "each family ends its part with how its own petition went" {

@@ -1,5 +1,5 @@
 import ./calendar { sittings }
-import ./chairs { order_for }
+import ./chairs { year_after }
 import ./year { Year }
 
 // Every way in which a chair can come to this sitting, having taken noodles whenever they could be
@@ -9,17 +9,11 @@ fn noodle_years(sitting: Int) -> List<Year> {
   for _ in 1..sitting {
     years = years.flat_map(year => {
       choices: List<Dish> = if year.reach().has(:noodles) { [:noodles] } else { year.reach() }
-      choices.map(dish => after_lunches(year, [dish]))
+      choices.map(dish => year_after([dish], start: year))
     })
   }
 
   years
-}
-
-fn after_lunches(start: Year, lunches: [Dish]) -> Year {
-  var year = start
-  for dish in lunches { expect year.sit(order_for(year, [dish])).vote.winner == dish }
-  year
 }
 
 // How many dishes are within reach, in each of those years.
@@ -56,11 +50,11 @@ test "no dish can take over before June" {
   for _ in 1..=3 {
     reach = year.reach()
     expect reach.size > 1
-    year = after_lunches(year, [each(reach)])
+    year = year_after([each(reach)], start: year)
   }
 }
 
-fn reach_after(lunches: [Dish]) -> List<Dish> { after_lunches(Year.new(), lunches).reach() }
+fn reach_after(lunches: [Dish]) -> List<Dish> { year_after(lunches).reach() }
 
 // Each dish can come to be the only one within reach.
 test reach_after {
