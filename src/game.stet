@@ -10,12 +10,11 @@ import ./page { Page }
 import ./plans { BadPlan }
 import ./reasons
 import ./recovery
+import ./refusals { OutOfTurn }
 import ./vote { is_whole_order, left_after }
 import ./year { BadOrder, Year }
 
 pub type Game { pub readonly year: Year, pub readonly has_ended: Bool = false }
-
-type OutOfTurn = in_recess | no_votes_left
 
 pub fn Game.new() -> Game { Game { year: Year.new() } }
 
@@ -145,11 +144,10 @@ pub fn Game.answer(edit self, line: Str) -> Page uses nothing {
   var page = Page.new()
   @obey(edit page, line) catch problem {
     page.paragraph(match problem {
-      Unclear(unclear) => explain_unclear(unclear)
-      BadOrder(bad) => "Point of order: {explain_bad_order(bad, @day_of_vote())}."
-      BadPlan(bad) => explain_bad_plan(bad)
-      OutOfTurn(:in_recess) => "The house isn't sitting just now."
-      OutOfTurn(:no_votes_left) => "There are no votes left to study."
+      Unclear(unclear) => refusals.explain_unclear(unclear)
+      BadOrder(bad) => refusals.explain_bad_order(bad, @year)
+      BadPlan(bad) => refusals.explain_bad_plan(bad)
+      OutOfTurn(out_of_turn) => refusals.explain_out_of_turn(out_of_turn)
     })
   }
 
@@ -215,10 +213,6 @@ fn Game.explain_seats(self, edit page: Page) {
   }
 }
 
-fn Game.day_of_vote(self) -> Text {
-  if @year.is_in_session { "today" } else { @year.sitting().month() }
-}
-
 fn Game.go_on(edit self, edit page: Page) {
   if @year.is_over() {
     letter.write(edit page, @year)
@@ -253,40 +247,5 @@ fn Game.prompt(self, edit page: Page) {
     page.paragraph("In what order, Chair? Name {clerk.names(@year.sitting().menu())}.")
   } else {
     page.paragraph("Press Enter to go on.")
-  }
-}
-
-fn explain_unclear(unclear: Unclear) -> Text {
-  match unclear {
-    :not_a_family => "No family answers to that name. Type why by itself to hear from them all."
-    :not_a_dish =>
-      "The Clerk can't find that among the dishes or the commands. Type help for a list."
-    :not_a_plan => """
-      That plan has a word that isn't a dish. The dishes are {clerk.names(Dish.all)}.
-      """
-    :one_soup_or_two => """
-      The Clerk can't tell if that's one soup or two. For one lunch of soup, write barley soup in
-      full, or just soup.
-      """
-    :stray_q => "The Clerk won't adjourn for one letter. Type quit to leave."
-  }
-}
-
-fn explain_bad_order(bad: BadOrder, day: Str) -> Text {
-  match bad {
-    :not_on_menu(dish) => "{day}'s menu has no {dish.title}"
-    :repeated(dish) => "you have named {dish.name} more than once"
-    :left_out(dishes) => "you have left out {clerk.names(dishes)}"
-  }
-}
-
-fn explain_bad_plan(bad: BadPlan) -> Text {
-  match bad {
-    :no_dishes => "That plan has no dishes. Name one for each sitting, as in plan p l p."
-    :too_long(_, 0) => "There are no votes left to plan for."
-    :too_long(dishes, votes_left) => """
-      That plan has {dishes} dishes, and the year has only {votes_left.with_noun("vote", "votes")}
-      left.
-      """
   }
 }

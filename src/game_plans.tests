@@ -73,9 +73,7 @@ test "looking ahead works in a sitting or a recess, and changes nothing" {
   var game = game_after(all_six[..each(0, 10, 14)])
   if not game.year.is_over() and each(true, false) { _ = game.answer("") }
   before = copy game
-  reply = reply(
-    edit game,
-    each("petitions", "calendar", "plan p", "plan s s", "plan", "plan toast"),
-  ).words()
-  expect not reply.contains("isn't sitting") and game == before
+  said = reply(edit game, each("petitions", "calendar", "plan p", "plan s s", "plan", "plan toast"))
+    .words()
+  expect not said.contains("isn't sitting") and game == before
 }

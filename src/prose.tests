@@ -11,6 +11,7 @@ const lookahead_source: [u8] = embed "lookahead.stet"
 const pleas_source: [u8] = embed "pleas.stet"
 const reasons_source: [u8] = embed "reasons.stet"
 const recovery_source: [u8] = embed "recovery.stet"
+const refusals_source: [u8] = embed "refusals.stet"
 
 // This only catches the plainest slips. New prose still has to be read.
 const shaming_words = """
@@ -23,7 +24,7 @@ const not_letters = ascii_set_where(c => c is not 'a'..='z')
 test "no word shames a food, or Wren for eating it" {
   source = each(
     calendar_source, clerk_source, game_source, guide_source, letter_source, lookahead_source,
-    pleas_source, reasons_source, recovery_source,
+    pleas_source, reasons_source, recovery_source, refusals_source,
   )
   words = source.utf8_lossy().lower_ascii().split_in(not_letters).map(word => "{word}")
   expect shaming_words.words().filter(word => words.has(word)) == []

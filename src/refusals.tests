@@ -38,8 +38,8 @@ test "a bad plan is refused whole, with the reason" {
     (14, "plan n", "There are no votes left to plan for."),
   )
   var game = game_after(all_six[..held])
-  reply = reply(edit game, line).words()
-  expect reply.starts_with(reason) and not reply.contains("pencil")
+  refusal = reply(edit game, line).words()
+  expect refusal.starts_with(reason) and not refusal.contains("pencil")
 }
 
 test "a plan that has a shortened barley beside soup is refused whole" {
