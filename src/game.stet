@@ -187,29 +187,19 @@ fn Game.study(self, edit page: Page, question: Question) {
   if @year.is_over() { fail OutOfTurn.no_votes_left }
   if not @year.is_in_session { clerk.name_coming_sitting(edit page, @year) }
 
+  // A season only has to be explained before numbers, and neither a refusal nor `why` has any.
+  if question is :rehearse(order) { @year.check_order(order) }
+  if question is not :why(_) and @year.unannounced_season() is some(season) {
+    clerk.foretell_season(edit page, season, @year.season_changes())
+  }
+
   match question {
-    :rehearse(order) => {
-      rehearsed = @year.rehearse(order)
-      @explain_seats(edit page)
-      clerk.read_rehearsal(edit page, @year.chamber, rehearsed)
-    }
-    :count => {
-      @explain_seats(edit page)
-      clerk.read_pairs(edit page, @year)
-    }
+    :rehearse(order) => clerk.read_rehearsal(edit page, @year.chamber, @year.rehearse(order))
+    :count => clerk.read_pairs(edit page, @year)
+    :rankings => clerk.read_rankings(edit page, @year)
     :why(families) => for family in families {
       reasons.give_reasons(edit page, family, @year.sitting().menu())
     }
-    :rankings => {
-      @explain_seats(edit page)
-      clerk.read_rankings(edit page, @year)
-    }
-  }
-}
-
-fn Game.explain_seats(self, edit page: Page) {
-  if @year.unannounced_season() is some(season) {
-    clerk.foretell_season(edit page, season, @year.season_changes())
   }
 }
 

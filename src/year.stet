@@ -49,7 +49,7 @@ pub fn Year.new() -> Year { Year { chamber: Chamber.new() } }
 
 pub fn Year.is_over(self) -> Bool { @lunches.size == sittings.size }
 
-pub fn Year.sitting(self) -> Sitting {
+pub fn Year.sitting(self) -> read Sitting {
   require not @is_over()
 
   sittings[@lunches.size]
@@ -63,7 +63,7 @@ pub fn Year.has_opened(self, number: Int) -> Bool {
 
 // Returns the season that the seats include, if the player is still to be told of it.
 pub fn Year.unannounced_season(self) -> Cause? {
-  if @is_in_session or @is_over() { none } else { sittings[@lunches.size].season }
+  if @is_in_session or @is_over() { none } else { @sitting().season }
 }
 
 // Returns how the seats have changed since the latest lunch, which is the season's doing.
@@ -135,9 +135,12 @@ pub fn Year.just_settled(self) -> (Petition, Tally)? {
   (petition, try @verdict(petition))
 }
 
-fn check_order(menu: [Dish], order: [Dish]) {
-  claim succeeds == is_whole_order(menu, order)
+pub fn Year.check_order(self, order: [Dish]) {
+  require not @is_over()
 
+  claim succeeds == is_whole_order(@sitting().menu(), order)
+
+  menu = @sitting().menu()
   if order.first_where(dish => not menu.has(dish)) is some(stray) {
     fail BadOrder.not_on_menu(stray)
   }
@@ -157,7 +160,7 @@ pub fn Year.rehearse(self, order: [Dish]) -> Vote {
   claim succeeds == is_whole_order(@sitting().menu(), order)
   claim if succeeds { result == vote.hold(@chamber, order) }
 
-  check_order(@sitting().menu(), order)
+  @check_order(order)
   vote.hold(@chamber, order)
 }
 
