@@ -12,7 +12,7 @@ fn title(dish: Str) -> Text {
   if dish == "soup" { "barley soup" } else { dish }
 }
 
-fn reply(edit game: Game, line: Str) -> List<Text> {
+fn read_answer(edit game: Game, line: Str) -> List<Text> {
   lines = game.answer(line).lines
   expect lines.all(printed => printed.size < 80 and printed.is_ascii() and not printed.has('\n'))
   lines.map(printed => printed.words().list().join(" "))
@@ -85,22 +85,22 @@ fn side(benches: [Bench], dish: Str, rival: Str) -> Text {
 
 fn menu_of(benches: [Bench]) -> List<Text> { benches[0].ranking.map(entry => entry.0) }
 
-// Where one order would lead.
-data Plan { order: List<Text>, winner: Text }
+// An order, and the dish that it would lead to.
+data Order { dishes: List<Text>, winner: Text }
 
-fn all_plans(benches: [Bench]) -> List<Plan> {
+fn all_orders(benches: [Bench]) -> List<Order> {
   menu = menu_of(benches)
-  var plans = menu.map(dish => Plan { order: [dish], winner: dish })
+  var orders = menu.map(dish => Order { dishes: [dish], winner: dish })
   for _ in 1..menu.size {
-    plans = plans.flat_map(plan => {
-      menu.filter(dish => not plan.order.has(dish)).map(dish => {
-        wins = votes(benches, dish, plan.winner) > votes(benches, plan.winner, dish)
-        Plan { order: plan.order + [dish], winner: if wins { dish } else { plan.winner } }
+    orders = orders.flat_map(order => {
+      menu.filter(dish => not order.dishes.has(dish)).map(dish => {
+        wins = votes(benches, dish, order.winner) > votes(benches, order.winner, dish)
+        Order { dishes: order.dishes + [dish], winner: if wins { dish } else { order.winner } }
       })
     })
   }
 
-  plans
+  orders
 }
 
 // Returns, sorted, the items of a list such as "a, b or c." that follows the lead-in.
@@ -139,8 +139,7 @@ fn check_count(lines: [Text], benches: [Bench]) {
 }
 
 // Each family has to explain the dishes in the order of its ranking.
-fn check_why(edit game: Game, bench: Bench) {
-  lines = reply(edit game, "why {bench.family}")
+fn check_why(lines: [Text], bench: Bench) {
   expect lines[1].starts_with("The {bench.family}.")
   for index, entry in bench.ranking {
     expect lines.any(line => line.starts_with("{index + 1}. {entry.0} "))
@@ -221,23 +220,31 @@ fn Bench.in_season(self, rules: Rules, season: Season) -> Change? {
   }
 }
 
-// The lines have to announce just these changes, which are then made to the benches.
-fn check_changes(edit benches: List<Bench>, lines: [Text], foreseen: [Change]) {
-  expect read_changes(lines) == foreseen
-  for edit bench in benches {
-    if foreseen.first_where(change => change.family == bench.family) is some(change) {
-      bench.seats = change.after
-    }
-  }
+// The changes that a season should make as the sitting after these days opens.
+fn season_after(rules: Rules, days: [Day]) -> List<Change> {
+  season = season_at(days.size + 1) else return []
+  days[days.size - 1].after_lunch.filter_map(bench => bench.in_season(rules, season))
+}
+
+fn changed(benches: [Bench], changes: [Change]) -> List<Bench> {
+  benches.map(bench => {
+    change = changes.first_where(each => each.family == bench.family)
+    Bench { ..bench, seats: change?.after else bench.seats }
+  })
 }
 
 fn seating(benches: [Bench]) -> List<(Text, Int)> {
   benches.map(bench => (bench.family, bench.seats))
 }
 
-// Returns the mender. The benches are as they stand after lunch.
-fn check_night(lines: [Text], benches: [Bench], rules: Rules) -> Text {
-  story = lines.join(" ")
+// Wren has to get better after the 12th lunch, and only then. Returns the mender.
+fn check_night(rules: Rules, days: [Day]) -> Text {
+  for held, day in days {
+    expect day.outcome.join(" ").count("Wren feels better") == if held == 11 { 1 } else { 0 }
+  }
+
+  story = days[11].outcome.join(" ")
+  benches = days[11].after_lunch
   motes = benches[5].seats
   if motes >= rules.motes_to_mend {
     expect story.contains("There are {motes} Motes.")
@@ -307,7 +314,7 @@ fn Wish.judge(self, benches: [Bench], lunches: [Text]) -> (Bool, List<Int>) {
 }
 
 fn winners(benches: [Bench]) -> List<Text> {
-  Set.of(all_plans(benches).map(plan => plan.winner)).keys()
+  Set.of(all_orders(benches).map(order => order.winner)).keys()
 }
 
 // Tries every order at every sitting that's left. Only the rankings are taken from the later days.
@@ -394,14 +401,14 @@ fn hindsight(days: [Day], mender: Str, held: Int, opened: Int, last: Int) -> Tex
 
 // Plays the same year again. Before and after each sitting opens, plans the next lunch, and then
 // all the rest.
-fn check_plans(days: [Day], mender: Str) {
+fn replay_with_plans(days: [Day], mender: Str) {
   var game = Game.new()
   for held, day in days {
     for opened in [held, held + 1] {
-      if opened > held { expect reply(edit game, "") == day.opening }
+      if opened > held { expect read_answer(edit game, "") == day.opening }
       for last in [held + 1, 14] {
         lunches = days[held..last].map(planned => planned.lunch).join(" ")
-        shown = reply(edit game, "plan {lunches}").filter(line => line != "").join(" ")
+        shown = read_answer(edit game, "plan {lunches}").filter(line => line != "").join(" ")
         ending = if last == 14 {
           "That would be the last lunch"
         } else {
@@ -416,32 +423,27 @@ fn check_plans(days: [Day], mender: Str) {
       }
     }
 
-    expect reply(edit game, day.order.join(" ")) == day.outcome
+    expect read_answer(edit game, day.order.join(" ")) == day.outcome
   }
 }
 
 // Plays the same year again, and studies each vote before its sitting opens. An answer has to name
 // the sitting, account for any seats that have changed since lunch, and then say just what it does
 // in the sitting. Everything else has to read as it did the first time.
-fn check_study(rules: Rules, days: [Day], letter: [Text]) {
+fn replay_with_study(rules: Rules, days: [Day], letter: [Text]) {
   var game = Game.new()
   for held, day in days {
     trial = "try {day.order.join(" ")}"
     questions = [trial, "why", "table", "why {day.benches[held % 6].family}", "count", trial]
-    answers = questions.map(question => reply(edit game, question))
-    expect reply(edit game, "") == day.opening
+    answers = questions.map(question => read_answer(edit game, question))
+    expect read_answer(edit game, "") == day.opening
 
-    by_season = if season_at(held + 1) is some(season) {
-      days[held - 1].after_lunch.filter_map(bench => bench.in_season(rules, season))
-    } else {
-      List<Change>()
-    }
-
+    by_season = season_after(rules, days[..held])
     for index, question in questions {
       answer = answers[index]
       foreseen = if question.starts_with("why") { List<Change>() } else { by_season }
       body = if foreseen.is_empty() { 2 } else { 5 + foreseen.size }
-      in_sitting = reply(edit game, question)
+      in_sitting = read_answer(edit game, question)
       prompt = in_sitting.find_last_where(line => line == "") else panic("no prompt")
 
       expect answer[..2] == ["", "The Clerk turns ahead to sitting {held + 1} ({month(day)})."]
@@ -450,63 +452,71 @@ fn check_study(rules: Rules, days: [Day], letter: [Text]) {
     }
 
     expect check_rounds(answers[0], day.benches, day.order) == day.lunch
-    expect reply(edit game, day.order.join(" ")) == day.outcome
+    expect read_answer(edit game, day.order.join(" ")) == day.outcome
   }
 
-  expect reply(edit game, "table")[1] == "There are no votes left to study."
-  expect reply(edit game, "") == letter
+  expect read_answer(edit game, "table")[1] == "There are no votes left to study."
+  expect read_answer(edit game, "") == letter
 }
 
-// `choose` gives the order for each sitting, from its number and its rankings.
-fn play_year(choose: fn(Int, [Bench]) -> List<Text>) {
-  var days = List<Day>()
-  var game = Game.new(), benches = List<Bench>(), lunches = List<Text>(), mender = ""
-  rules = read_rules(reply(edit game, "rules"))
-  for sitting in 1..=14 {
-    opening = reply(edit game, "")
-    by_season = benches.filter_map(bench => bench.in_season(rules, try season_at(sitting)))
-    check_changes(edit benches, opening, by_season)
-    shown = read_benches(opening)
-    if sitting > 1 { expect seating(shown) == seating(benches) }
-    benches = copy shown
-
-    check_reach(opening, benches)
-    check_count(reply(edit game, "count"), benches)
-    expect read_benches(reply(edit game, "table")) == benches
-    for bench in benches { check_why(edit game, bench) }
-
-    order = choose(sitting, benches)
-    rehearsal = reply(edit game, "try {order.join(" ")}")
-    winner = check_rounds(rehearsal, benches, order)
-    expect rehearsal.join(" ").contains("So it would be {title(winner)}.")
-
-    outcome = reply(edit game, order.join(" "))
-    expect check_rounds(outcome, benches, order) == winner
-    expect outcome.join(" ").contains("hankering for {title(winner)}.")
-    by_lunch = benches.map(bench => bench.at_lunch(rules, winner))
-    check_changes(edit benches, outcome, by_lunch)
-    lunches.push(winner)
-    days.push(Day { opening, benches: shown, order, outcome, lunch: winner, after_lunch: benches })
-
-    expect outcome.join(" ").count("Wren feels better") == if sitting == 12 { 1 } else { 0 }
-    if sitting == 12 { mender = check_night(outcome, benches, rules) }
+// Plays the sitting that follows these days, and checks each answer as it comes.
+fn play_sitting(
+  edit game: Game,
+  rules: Rules,
+  days: [Day],
+  choose: fn(Int, [Bench]) -> List<Text>,
+) -> Day {
+  opening = read_answer(edit game, "")
+  benches = read_benches(opening)
+  by_season = season_after(rules, days)
+  expect read_changes(opening) == by_season
+  if days.last() is some(previous) {
+    expect seating(benches) == seating(changed(previous.after_lunch, by_season))
   }
 
-  letter = reply(edit game, "")
-  check_letter(letter, lunches, mender)
+  check_reach(opening, benches)
+  check_count(read_answer(edit game, "count"), benches)
+  expect read_benches(read_answer(edit game, "table")) == benches
+  for bench in benches {
+    check_why(read_answer(edit game, "why {bench.family}"), bench)
+  }
+
+  order = choose(days.size + 1, benches)
+  rehearsal = read_answer(edit game, "try {order.join(" ")}")
+  lunch = check_rounds(rehearsal, benches, order)
+  expect rehearsal.join(" ").contains("So it would be {title(lunch)}.")
+
+  outcome = read_answer(edit game, order.join(" "))
+  by_lunch = benches.map(bench => bench.at_lunch(rules, lunch))
+  expect check_rounds(outcome, benches, order) == lunch
+  expect outcome.join(" ").contains("hankering for {title(lunch)}.")
+  expect read_changes(outcome) == by_lunch
+
+  Day { opening, benches, order, outcome, lunch, after_lunch: changed(benches, by_lunch) }
+}
+
+// Plays a year, checks what can only be judged in hindsight, and then replays it twice. `choose`
+// gives the order for each sitting, from its number and its rankings.
+fn check_year(choose: fn(Int, [Bench]) -> List<Text>) {
+  var game = Game.new(), days = List<Day>()
+  rules = read_rules(read_answer(edit game, "rules"))
+  for _ in 1..=14 { days.push(play_sitting(edit game, rules, days, choose)) }
+  letter = read_answer(edit game, "")
   expect game.has_ended
 
+  mender = check_night(rules, days)
+  check_letter(letter, days.map(day => day.lunch), mender)
   for sitting in 1..=14 {
     check_pending(rules, days, sitting)
     _ = check_verdict(days, sitting)
   }
 
-  check_plans(days, mender)
-  check_study(rules, days, letter)
+  replay_with_plans(days, mender)
+  replay_with_study(rules, days, letter)
 }
 
 test "a careful player foresees every number in the year" (picks: [[u8; 5]; 14]) {
-  play_year((sitting, benches) => {
+  check_year((sitting, benches) => {
     var unnamed = menu_of(benches), order = List<Text>()
     for pick in picks[sitting - 1][..unnamed.size] {
       order.push(unnamed.remove(Int(pick) % unnamed.size))
@@ -519,16 +529,16 @@ test "a careful player foresees every number in the year" (picks: [[u8; 5]; 14])
 // Random orders seldom let one dish take over, or keep the Motes going, so these years do.
 test "a careful player foresees a year spent on one dish" {
   wish = each("noodles", "pears", "lentils", "yogurt", "berries", "soup", "cake")
-  play_year((_, benches) => {
-    plans = all_plans(benches)
-    (plans.first_where(plan => plan.winner == wish) else plans[0]).order
+  check_year((_, benches) => {
+    orders = all_orders(benches)
+    (orders.first_where(order => order.winner == wish) else orders[0]).dishes
   })
 }
 
 // Random orders seldom grant the later petitions.
 test "a careful player foresees the year that grants all six petitions" {
-  play_year((sitting, benches) => {
-    plan = all_plans(benches).first_where(each => each.winner == all_six[sitting - 1].name)
-    (plan else panic("each of those lunches is within reach")).order
+  check_year((sitting, benches) => {
+    order = all_orders(benches).first_where(each => each.winner == all_six[sitting - 1].name)
+    (order else panic("each of those lunches is within reach")).dishes
   })
 }
