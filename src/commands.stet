@@ -18,60 +18,84 @@ pub type Question = rehearse(List<Dish>) | count | why(List<Family>) | rankings
 
 pub type Unclear = not_a_dish | not_a_family | not_a_plan | one_soup_or_two | stray_q
 
-// Two words are side by side if only spacing stands between them.
 const spacing = ascii_set(" \t\r,.")
 const dividers = ascii_set(";>")
 const separators = ascii_set_where(c => spacing.has(c) or dividers.has(c))
-const fillers: List<Text> = ["", "and", "then", "the", "vs"]
+const fillers: List<Text> = ["and", "then", "the", "vs"]
 
-fn words_in(plain: Str) -> List<Str> {
-  plain.split_in(separators).filter(word => not fillers.has(word))
+// Two words are side by side if only spacing stands between them, and no divider or filler.
+data Word { text: Str, is_beside_previous: Bool }
+
+// A word is whatever stands between separators, unless that's a filler.
+fn words_in(plain: Str) -> List<Word> {
+  var words = List<Word>(), rest = plain, was_word = false
+  loop {
+    gap = rest[..rest.bytes.skip(0, separators)]
+    rest = rest[gap.size..]
+    if rest.is_empty() { return words }
+
+    text = rest[..(rest.find_in(separators) else rest.size)]
+    rest = rest[text.size..]
+
+    is_word = not fillers.has(text)
+    if is_word {
+      words.push(Word { text, is_beside_previous: was_word and gap.find_in(dividers) is none })
+    }
+
+    was_word = is_word
+  }
 }
 
-pub spec fn asks_to_leave(line: Str) -> Bool { words_in(line.lower_ascii()) is ["quit"] | ["exit"] }
+pub spec fn asks_to_leave(line: Str) -> Bool {
+  words_in(line.lower_ascii()) is [only] and only.text is "quit" | "exit"
+}
 
 pub fn parse(line: Str) -> Command {
   claim (succeeds and result is :quit) == asks_to_leave(line)
 
   plain = line.lower_ascii()
-  match words_in(plain) {
-    [] | ["next"] => :go_on
-    ["try", ..] => :study(:rehearse(parse_dishes(text_after("try", plain))))
-    ["count"] => :study(:count)
-    ["why"] => :study(:why(Family.all))
-    ["why", name] => :study(:why([parse_family(name)]))
-    ["table"] => :study(:rankings)
-    ["petitions"] => :petitions
-    ["calendar"] => :calendar
-    ["plan", ..] =>
-      :plan(parse_dishes(text_after("plan", plain)) catch :not_a_dish { fail Unclear.not_a_plan })
-    ["rules"] => :rules
-    ["help"] | ["?"] => :help
-    ["quit"] | ["exit"] => :quit
-    ["q"] => fail Unclear.stray_q
-    else => :order(parse_dishes(plain))
+  words = words_in(plain)
+  first = words.first() else return :go_on
+  match (first.text, words[1..]) {
+    ("next", []) => :go_on
+    ("try", rest) => :study(:rehearse(parse_dishes(rest)))
+    ("count", []) => :study(:count)
+    ("why", []) => :study(:why(Family.all))
+    ("why", [name]) => :study(:why([parse_family(name.text)]))
+    ("table", []) => :study(:rankings)
+    ("petitions", []) => :petitions
+    ("calendar", []) => :calendar
+    ("plan", rest) => :plan(parse_dishes(rest) catch :not_a_dish { fail Unclear.not_a_plan })
+    ("rules", []) => :rules
+    ("help" | "?", []) => :help
+    ("quit" | "exit", []) => :quit
+    ("q", []) => fail Unclear.stray_q
+    else => :order(parse_dishes(words))
   }
 }
 
-fn text_after(command: Str, line: Str) -> Str {
-  line.cut_text(command).1 else panic("the line has that command")
-}
-
-// Takes the text and not its words, since a filler or a divider keeps "barley" and "soup" apart.
-fn parse_dishes(text: Str) -> List<Dish> {
-  var dishes = List<Dish>()
-  for stretch in text.split_in(dividers) {
-    words = stretch.split_in(spacing).filter(word => not word.is_empty())
-    for at, word in words {
-      if at > 0 and is_barley(words[at - 1]) and "soup".starts_with(word) {
-        if words[at - 1] != "barley" { fail Unclear.one_soup_or_two }
-      } else if not fillers.has(word) {
-        dishes.push(parse_dish(word))
-      }
-    }
+fn parse_dishes(words: [Word]) -> List<Dish> {
+  var dishes = List<Dish>(), at = 0
+  while at < words.size {
+    (dish, words_used) = parse_first_dish(words[at..])
+    dishes.push(dish)
+    at += words_used
   }
 
   dishes
+}
+
+// Returns the dish that these words begin with, and how many of them name it. Only "barley soup"
+// takes two. Its barley has to be in full, since "bar soup" could mean one lunch or two.
+fn parse_first_dish(words: [Word]) -> (Dish, Int) {
+  if not begins_like_barley_soup(words) { return (parse_dish(words[0].text), 1) }
+  if words[0].text != "barley" { fail Unclear.one_soup_or_two }
+  (:soup, 2)
+}
+
+fn begins_like_barley_soup(words: [Word]) -> Bool {
+  [first, second, ..] = words else return false
+  is_barley(first.text) and second.is_beside_previous and "soup".starts_with(second.text)
 }
 
 // No two dishes begin with the same letter, so b by itself is for berries, and not for barley.

@@ -21,6 +21,12 @@ expect parse("plan n toast") fails :not_a_plan
 expect parse(each("pln n", "petition", "calendar?")) fails :not_a_dish
 expect parse("why not") fails :not_a_family
 
+test "a word is beside the one before it, unless a divider or a filler comes between" {
+  words = words_in(" plan  barley,. soup then p; n")
+  expect words.map(word => word.text) == ["plan", "barley", "soup", "p", "n"]
+  expect words.map(word => word.is_beside_previous) == [false, true, true, false, false]
+}
+
 test "a dish's first letter is enough" {
   dish = each(Dish.all)
   expect parse(dish.name.first_bytes(1)) == :order([dish])
