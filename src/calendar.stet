@@ -11,17 +11,18 @@ pub data Sitting {
   scene: Text,
   season: Cause? = none,  // This changes the seats before the vote.
   speeches: List<(Family, Text)>,
-  lunches: List<(Dish, Text)>,  // Each dish on the menu, and what Wren does if it wins.
+  menu_stories: List<(Dish, Text)>,  // Each dish on the menu, and what Wren does if it wins.
   ends_earache: Bool = false,
 }
 
 pub fn Sitting.month(self) -> Text { @heading.cut(':').0 }
 
-pub fn Sitting.menu(self) -> List<Dish> { @lunches.map(((dish, _)) => dish) }
+pub fn Sitting.menu(self) -> List<Dish> { @menu_stories.map(((dish, _)) => dish) }
 
 pub fn Sitting.lunch_story(self, winner: Dish) -> Text {
-  lunch = @lunches.first_where(((dish, _)) => dish == winner) else panic("winners are on the menu")
-  lunch.1
+  (_, story) =
+    @menu_stories.first_where(((dish, _)) => dish == winner) else panic("winners are on the menu")
+  story
 }
 
 pub const sittings: List<Sitting> = spring + summer + autumn + winter
@@ -47,7 +48,7 @@ const spring: List<Sitting> = [
       (:brambles, "No berries yet on any vine? / Then noodles, which at least can twine."),
       (:motes, "(we were hoping for soup. but noodles sometimes come in some. so, noodles.)"),
     ],
-    lunches: [
+    menu_stories: [
       (:noodles, "She sucks up one so long that it flicks her on the nose."),
       (:pears, "She eats one under the table, and plants the pips in a boot."),
       (:lentils, "She tries to count them, gets to forty-twelve, and eats the evidence."),
@@ -76,7 +77,7 @@ const spring: List<Sitting> = [
           """,
       ),
     ],
-    lunches: [
+    menu_stories: [
       (
         :soup,
         """
@@ -99,7 +100,7 @@ const spring: List<Sitting> = [
       (:pippins, "A ripe pear, thinly sliced, has never troubled a tooth in its life."),
       (:motes, "(we're anybody.)"),
     ],
-    lunches: [
+    menu_stories: [
       (:soup, "The tooth goes clink on the spoon. She rings Grandpa so that he can hear the gap."),
       (:noodles, "The tooth drops out, and leaves a gap exactly one noodle wide."),
       (:pears, "The tooth comes out in the second slice. She is thrilled, and finishes the pear."),
@@ -119,7 +120,7 @@ const summer: List<Sitting> = [
       (:brambles, "All winter long we sat and sighed. / The berries come! Now open wide!"),
       (:oodles, "TWO MILES? Right. Fine. We're being brave. Berries, please!"),
     ],
-    lunches: [
+    menu_stories: [
       (:soup, `She drinks it from the lid of the flask and says "Ahh," just as he does.`),
       (:pears, "Grandpa opens a tin with his penknife. She is allowed to drink the juice."),
       (
@@ -149,7 +150,7 @@ const summer: List<Sitting> = [
           """,
       ),
     ],
-    lunches: [
+    menu_stories: [
       (:noodles, "She has them cold, in the paddling pool. One gets away and is named Eel."),
       (:pears, "She finds one at the back of the fridge, and cools her forehead on it first."),
       (:lentils, `"In this heat?" says Mum, and then has some too.`),
@@ -172,7 +173,7 @@ const summer: List<Sitting> = [
       ),
       (:motes, "(he brought the pot. all this way. it had its own seat belt.)"),
     ],
-    lunches: [
+    menu_stories: [
       (:soup, "It's ready at three. They eat it in the tent, listening to the rain begin."),
       (:pears, "It is warm from the car. She gives the core to a pony, with a flat hand."),
       (:lentils, "They taste of smoke. She asks why they can't be burnt like this at home."),
@@ -205,7 +206,7 @@ const autumn: List<Sitting> = [
           """,
       ),
     ],
-    lunches: [
+    menu_stories: [
       (
         :noodles,
         """
@@ -239,7 +240,7 @@ const autumn: List<Sitting> = [
           """,
       ),
     ],
-    lunches: [
+    menu_stories: [
       (:soup, "She has stirred it herself, on a chair. He says it's the best present he's had."),
       (:pears, "They're off Grandpa's own tree. She sticks a candle in his."),
       (
@@ -267,7 +268,7 @@ const autumn: List<Sitting> = [
       ),
       (:brambles, "The hedge is bare, the year is late. / Try yogurt: it's a berry's mate."),
     ],
-    lunches: [
+    menu_stories: [
       (:noodles, "They both have noodle mustaches, and are both called Grandpa."),
       (:pears, "They share one. Wren cuts and Priya chooses, so it is cut very, very carefully."),
       (:lentils, "Priya shows her how to scoop them up with bread. Forks are over."),
@@ -299,7 +300,7 @@ const winter: List<Sitting> = [
           """,
       ),
     ],
-    lunches: [
+    menu_stories: [
       (:soup, "Grandpa fills her bowl, feels her forehead, and has a word with Mum."),
       (:noodles, "She eats them on Mum's lap, though she is much too big, and stays there."),
       (:pears, "They're baked, with cinnamon. She falls asleep holding the spoon."),
@@ -330,7 +331,7 @@ const winter: List<Sitting> = [
           """,
       ),
     ],
-    lunches: [
+    menu_stories: [
       (:soup, "Grandpa has come on the first bus. He holds the bowl, and she holds his sleeve."),
       (:noodles, "She has them plain, on the sofa, one at a time."),
       (
@@ -364,7 +365,7 @@ const winter: List<Sitting> = [
           """,
       ),
     ],
-    lunches: [
+    menu_stories: [
       (:soup, "She finishes the bowl, and asks if there are any more pillows."),
       (:noodles, "Halfway down the bowl there is a small slurp. Mum looks up and smiles."),
       (:pears, "She eats three slices, and makes the fourth into a smile."),
@@ -388,7 +389,7 @@ const winter: List<Sitting> = [
           """,
       ),
     ],
-    lunches: [
+    menu_stories: [
       (:noodles, "She saves some for the snow Grandpa's mustache."),
       (:pears, "She eats one in her mittens, along with a certain amount of mitten."),
       (:lentils, "She has two bowls, steaming gently, and goes straight back out."),
@@ -419,7 +420,7 @@ const winter: List<Sitting> = [
       (:brambles, "One lunch is left of being six. / Go on, then, Chair. Perform your tricks."),
       (:motes, "(we don't mind what wins. well. soup. but we don't mind.)"),
     ],
-    lunches: [
+    menu_stories: [
       (:soup, `"Of all the things you could have had," says Grandpa, and blows his nose.`),
       (:noodles, "Long ones, for a long life. She has to stand on her chair to find the end."),
       (:pears, "She saves the pips. She has plans for an orchard, now that she's older."),

@@ -43,7 +43,7 @@ pub fn Chamber.seats(self, family: Family) -> Int { @benches[Int(family)] }
 
 pub fn Chamber.total(self) -> Int { Family.all.sum(family => @seats(family)) }
 
-// Large families lose more, so that a chair who has let one take over can win the chamber back.
+// Large families lose more. That slows a takeover, but promises no way back from one.
 fn hunger(seats: Seats) -> Int {
   if seats == 1 { 0 } else { 1 + seats / 10 }
 }

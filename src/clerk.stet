@@ -181,7 +181,7 @@ fn read_vote(edit page: Page, chamber: Chamber, held: Vote) {
   page.gap()
   for index, round in held.rounds {
     Round { holder, challenger, for_holder, for_challenger } = round
-    page.line("Round {index + 1}: {verdict(round)}.")
+    page.line("Round {index + 1}: {round_result(round)}.")
     page.line(side(chamber, holder, challenger, for_holder))
     page.line(side(chamber, challenger, holder, for_challenger))
   }
@@ -194,7 +194,7 @@ fn side(chamber: Chamber, dish: Dish, rival: Dish, votes: Int) -> Text {
   "  {dish.name.pad_end(8)}{column(votes)}  {backers.join(", ")}"
 }
 
-fn verdict(round: Round) -> Text {
+fn round_result(round: Round) -> Text {
   winner = round.winner()
   ending = if winner.is_plural { "" } else { "s" }
   if round.for_holder == round.for_challenger { return "a tie, so {winner.name} stay{ending} on" }

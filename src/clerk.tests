@@ -43,7 +43,7 @@ test "an outcome gives each round, the hankering, and the reason for each change
 
 test "a tie is announced as one" {
   round = Round { holder: :soup, challenger: :lentils, for_holder: 3, for_challenger: 3 }
-  expect verdict(round) == "a tie, so soup stays on"
+  expect round_result(round) == "a tie, so soup stays on"
 }
 
 test "the count shows the first day's majorities running in a circle" {

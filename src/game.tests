@@ -29,7 +29,7 @@ test "each sitting has its own scene and speeches, and the story of the dish tha
 
     order = clerk.names(order_numbered(game.year, numbers[index]))
     outcome = reply(edit game, order).words()
-    for (dish, story) in sitting.lunches {
+    for (dish, story) in sitting.menu_stories {
       expect outcome.contains(unwrapped(story)) == (dish == game.year.lunches[index])
     }
   }

@@ -57,8 +57,8 @@ pub fn check_rounds(lines: [Text], benches: [Bench], order: [Text]) -> Text {
     expect lines[at + 1] == side(benches, holder, challenger)
     expect lines[at + 2] == side(benches, challenger, holder)
     if leaving > staying { holder = challenger }
-    verdict = if leaving == staying { "a tie, so {holder} stay" } else { "{holder} win" }
-    expect lines[at].starts_with("Round {round}: {verdict}")
+    announced = if leaving == staying { "a tie, so {holder} stay" } else { "{holder} win" }
+    expect lines[at].starts_with("Round {round}: {announced}")
   }
 
   holder
