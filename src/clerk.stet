@@ -45,7 +45,7 @@ pub fn foretell_season(edit page: Page, season: Cause, changes: [Change]) {
 }
 
 fn read_speech(edit page: Page, family: Family, speech: Str) {
-  page.labeled("  {family.title}:".pad_end(12), speech)
+  page.beside_family("{family.title}:", speech)
 }
 
 fn present(edit page: Page, petition: Petition) {

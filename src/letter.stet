@@ -27,7 +27,7 @@ pub fn write(edit page: Page, year: Year) {
     petition = Petition.of(family)
     part = "{message(family, fortune(seats))} {recollection(petition, year.has_granted(petition))}"
     page.gap()
-    page.labeled("  {family.title}:".pad_end(12), part)
+    page.beside_family("{family.title}:", part)
   }
 
   page.paragraph("""

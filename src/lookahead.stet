@@ -19,10 +19,13 @@ pub fn list_petitions(edit page: Page, year: Year) {
       "{prospects.standing(year, petition).title}"
     }
 
-    page.labeled("  {petition.family.title}".pad_end(12), "{clerk.terms(petition)}: {standing}")
-    page.labeled(" ".repeat(12), """
-      Presented at sitting {clerk.dated(petition.presented)}, due at {clerk.dated(petition.due)}.
-      """)
+    page.beside_family(petition.family.title, "{clerk.terms(petition)}: {standing}")
+    page.beside_family(
+      "",
+      """
+        Presented at sitting {clerk.dated(petition.presented)}, due at {clerk.dated(petition.due)}.
+        """,
+    )
   }
 }
 

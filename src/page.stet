@@ -3,6 +3,9 @@ import unicode/wrapping
 
 const width = 78
 
+// Every family's label is padded to the longest, so that what's beside them lines up.
+const family_label_width = "  Brambles: ".size
+
 pub type Page { pub readonly lines: List<Text> = [] }
 
 pub fn Page.new() -> Page { Page {} }
@@ -30,6 +33,10 @@ pub fn Page.labeled(edit self, label: Str, text: Str) {
   for index, row in rows {
     @line(if index == 0 { label + row } else { " ".repeat(label.size) + row })
   }
+}
+
+pub fn Page.beside_family(edit self, label: Str, text: Str) {
+  @labeled("  {label}".pad_end(family_label_width), text)
 }
 
 // Joins the items as in "a, b and c".
