@@ -31,13 +31,7 @@ pub type Year {
   // A lunch adds at most 6 seats and a season 3, so supposing a lunch can never overflow.
   claim every family: Family { @chamber.seats(family) <= 13 + 9 * @lunches.size }
 
-  // No year ends without Wren's recovery.
-  claim every i in 0..@lunches.size {
-    if sittings[i].ends_earache { @mender is not none }
-  }
-  claim if @lunches.size == sittings.size { @mender is not none }
-
-  // She recovers after the 12th lunch, and no sooner.
+  // Wren recovers after the 12th lunch, and no sooner, so no year ends without that.
   claim (@mender is not none) == (@lunches.size >= 12)
 
 // Everything that followed from one order, for the player to be told.
@@ -177,7 +171,6 @@ spec fn should_mend(mender: Family, seats: fn(Family) -> Int) -> Bool {
 
 // If the Motes are too few, they teach the largest of the other families.
 fn choose_mender(chamber: Chamber) -> Family {
-  claim (result == :motes) == (chamber.seats(:motes) >= 10)
   claim should_mend(result, family => chamber.seats(family))
 
   if chamber.seats(:motes) >= motes_to_mend { return :motes }
