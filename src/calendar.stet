@@ -15,7 +15,7 @@ pub data Sitting {
   ends_earache: Bool = false,
 }
 
-pub fn Sitting.month(self) -> Text { @heading.cut(':').0 }
+pub fn Sitting.month(self) -> Str { @heading.cut(':').0 }
 
 pub fn Sitting.menu(self) -> List<Dish> { @menu_stories.map(((dish, _)) => dish) }
 

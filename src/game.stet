@@ -11,6 +11,7 @@ import ./plans { BadPlan }
 import ./reasons
 import ./recovery
 import ./refusals { OutOfTurn }
+import ./vote
 import ./year { BadOrder, Year }
 
 pub type Game { pub readonly year: Year, pub readonly has_ended: Bool = false }
@@ -81,7 +82,8 @@ fn Game.study(self, edit page: Page, question: Question) {
   }
 
   match question {
-    :rehearse(order) => clerk.read_rehearsal(edit page, @year.chamber, @year.rehearse(order))
+    :rehearse(order) =>
+      clerk.read_rehearsal(edit page, @year.chamber, vote.hold(@year.chamber, order))
     :count => clerk.read_pairs(edit page, @year)
     :rankings => clerk.read_rankings(edit page, @year)
     :why(families) => for family in families {

@@ -147,17 +147,6 @@ pub fn Year.check_order(self, order: [Dish]) {
   if not missing.is_empty() { fail BadOrder.left_out(missing) }
 }
 
-// Returns how the next vote would go.
-pub fn Year.rehearse(self, order: [Dish]) -> Vote {
-  require not @is_over()
-
-  claim succeeds == is_whole_order(@sitting().menu(), order)
-  claim if succeeds { result == vote.hold(@chamber, order) }
-
-  @check_order(order)
-  vote.hold(@chamber, order)
-}
-
 // The Motes mend if there are 10 or more. Otherwise the largest other family does, and in a tie,
 // the first listed.
 spec fn should_mend(mender: Family, seats: fn(Family) -> Int) -> Bool {
@@ -255,7 +244,8 @@ pub fn Year.sit(edit self, order: [Dish]) -> Outcome {
   // Whichever order brought this lunch, the year is now just as `after` supposed.
   claim if succeeds { self == (old self).after(result.vote.winner) }
 
-  held = @rehearse(order)
+  @check_order(order)
+  held = vote.hold(@chamber, order)
   lunch_changes = @serve(held.winner)
   Outcome { vote: held, lunch_changes }
 }
