@@ -75,15 +75,16 @@ These things are **proved**, for every way of playing the year:
   looking ahead and refused lines change nothing.
 - Only lunches and seasons change the seats, and by just the amounts in NOTES.md. A family that's
   fed always gains, and none loses its last seat.
-- A dish is within reach exactly when some order leads to it. A `try` goes as that order would at
-  the vote, and a plan works out the year that its lunches would really bring.
+- The game finds every dish that's within reach, and no others. A `try` goes as that order would at
+  the vote. A plan works out the year that its lunches would really bring, and only stops short at a
+  dish that can't be had.
 - Each lunch of noodles brings the Oodles nearer to a majority, or adds to it. While they have one,
   noodles win whenever they're on the menu.
 - A petition is granted exactly when its terms are met on its due day. While it's pending, it's out
   of reach exactly when no orders could still grant it.
 - The family that mends Wren is chosen once, after the 12th lunch, by the rule in NOTES.md.
-- Before the last vote, only the word `quit` or `exit` ends the game. After it, leaving always
-  brings the letter.
+- Before the last vote, no line ends the game but one whose only word is `quit` or `exit`. After
+  it, leaving always brings the letter.
 - Nothing is random.
 
 The proofs are about what the game works out, and not the words that it prints. They take the
